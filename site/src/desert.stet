@@ -1,0 +1,159 @@
+// The desert, and what one day's wind does to it. This follows Werner's slab model of dunes (1995):
+// the wind lifts slabs from open spots and drops them downwind, and then steep slopes slide.
+import ./dice { Dice }
+import ./flight { Air }
+import ./grid { Area, Cell, Heading, cell_at, cell_count, column_of, is_on_map, row_of }
+import ./sand { Sand }
+import ./shelter { Terrain, find_shelter, is_sheltered }
+import ./weather { Wind }
+
+// Sand slides if it stands more than this many slabs above the next cell.
+const steepest_step = 2
+
+// The desert beyond the border feeds each cell on the upwind edge until it's this deep.
+const depth_beyond_border = 6
+
+// The slabs that lay over the city at the start are kept apart, to show where they end up. They
+// move just as the rest do.
+pub data Desert { city_sand: Sand, other_sand: Sand }
+
+pub fn Desert.new(depths: [u8], city: Area) -> Desert {
+  require depths.size == cell_count
+  claim every cell: Cell { result.depth(cell) == depths[cell] }
+
+  Desert {
+    city_sand: Sand(List.filled_by(cell_count, cell => if city.has(cell) {
+      depths[cell]
+    } else {
+      0
+    })),
+    other_sand: Sand(List.filled_by(cell_count, cell => if city.has(cell) {
+      0
+    } else {
+      depths[cell]
+    })),
+  }
+}
+
+pub fn Desert.depth(self, cell: Cell) -> Int {
+  Int(@city_sand.depths[cell]) + @other_sand.depths[cell]
+}
+
+pub fn Desert.depths(self) -> List<u8> {
+  claim result.size == cell_count and every cell: Cell { result[cell] == @depth(cell) }
+
+  List.filled_by(cell_count, cell => u8(@depth(cell)))
+}
+
+pub fn Desert.at_start(self) -> Int { @city_sand.at_start + @other_sand.at_start }
+pub fn Desert.blown_in(self) -> Int { @city_sand.blown_in + @other_sand.blown_in }
+pub fn Desert.blown_out(self) -> Int { @city_sand.blown_out + @other_sand.blown_out }
+
+pub fn Desert.on_map(self) -> Int {
+  claim result == @at_start() + @blown_in() - @blown_out()
+
+  @city_sand.on_map() + @other_sand.on_map()
+}
+
+pub fn Desert.pass_day(edit self, wind: Wind, fence_tops: [u8], luck: u32) {
+  require fence_tops.size == cell_count
+  claim @at_start() == old @at_start()
+
+  @blow(wind, Terrain { depths: @depths(), fence_tops }, luck)
+  @settle(~luck)
+}
+
+// Shelter is judged from the terrain at dawn, so the depths at dusk don't depend on the order in
+// which the cells are taken.
+fn Desert.blow(edit self, wind: Wind, dawn: Terrain, luck: u32) {
+  proved require every cell: Cell { dawn.depths[cell] == @depth(cell) }
+
+  // A sheltered spot never loses sand to the wind, and no spot loses more than one slab in a day.
+  claim every cell: Cell {
+    if is_sheltered(dawn, wind.heading, cell) { @depth(cell) >= old @depth(cell) }
+  }
+
+  claim every cell: Cell { @depth(cell) >= old @depth(cell) - 1 }
+
+  // Nor is a slab lifted from a sheltered spot and then replaced by another.
+  claim before Desert.move_slab(_, from, _, _) { not is_sheltered(dawn, wind.heading, from) }
+  claim @at_start() == old @at_start()
+
+  sheltered = find_shelter(dawn, wind.heading)
+  air = Air { heading: wind.heading, depths: dawn.depths, sheltered }
+  for cell in 0..cell_count {
+    invariant @at_start() == old @at_start()
+    invariant every other: Cell {
+      @depth(other)
+        >= dawn.depths[other] - (if other < cell and not sheltered[other] { 1 } else { 0 })
+    }
+
+    var dice = Dice(luck, cell)
+    if dice.chance(wind.strength) and dawn.depths[cell] > 0 and not sheltered[cell] {
+      @move_slab(cell, air.landing(column_of(cell), row_of(cell), edit dice), dice.next())
+    }
+
+    @feed_edge(cell, wind, air, edit dice)
+  }
+}
+
+// Blows in sand from beyond the border, if this cell is on the upwind edge.
+fn Desert.feed_edge(edit self, cell: Cell, wind: Wind, air: Air, edit dice: Dice) {
+  claim every other: Cell { @depth(other) >= old @depth(other) }
+  claim @at_start() == old @at_start()
+
+  x = column_of(cell) - wind.heading.dx
+  y = row_of(cell) - wind.heading.dy
+  if is_on_map(x, y) { return }
+  for _ in Int(air.depths[cell])..depth_beyond_border {
+    if dice.chance(wind.strength) { @other_sand.bring_in(air.landing(x, y, edit dice)) }
+  }
+}
+
+// Lets one slab slide off each slope that's too steep. That's gravity's work, so it happens in
+// shelter too. The second pass runs the other way, so that neither direction is favored.
+fn Desert.settle(edit self, luck: u32) {
+  // Sliding never uncovers the ground.
+  claim every cell: Cell {
+    if old @depth(cell) > 0 { @depth(cell) > 0 }
+  }
+
+  claim @at_start() == old @at_start()
+
+  for turn in 0..2 * cell_count {
+    cell = if turn < cell_count { turn } else { 2 * cell_count - 1 - turn }
+    var dice = Dice(luck, turn)
+    if @slide_from(cell, dice.roll()) is some(lower) { @move_slab(cell, lower, dice.next()) }
+  }
+}
+
+const sides: [Heading; 4] = [:east, :south, :west, :north]
+
+// Returns the lowest cell beside this one, if the drop to it is too steep. The roll breaks ties.
+fn Desert.slide_from(self, cell: Cell, roll: Size) -> Cell? {
+  claim if result is some(lower) { @depth(cell) - @depth(lower) > steepest_step }
+
+  var lowest: Cell? = none, to_beat = @depth(cell) - steepest_step
+  for turn in 0..4 {
+    side = sides[(roll + turn) % 4]
+    x = column_of(cell) + side.dx
+    y = row_of(cell) + side.dy
+    if is_on_map(x, y) and @depth(cell_at(x, y)) < to_beat {
+      lowest = cell_at(x, y)
+      to_beat = @depth(cell_at(x, y))
+    }
+  }
+
+  lowest
+}
+
+// A pile is well mixed, so each of its slabs is as likely to be the one that moves.
+fn Desert.move_slab(edit self, from: Cell, to: Cell?, pick: u32) {
+  proved require @depth(from) > 0
+
+  if pick % @depth(from) < @city_sand.depths[from] {
+    @city_sand.move(from, to)
+  } else {
+    @other_sand.move(from, to)
+  }
+}
