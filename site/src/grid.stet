@@ -1,4 +1,5 @@
 // The map is a grid of cells, each a meter square. x runs east, and y runs south.
+import json { Json }
 
 pub const columns = 96
 pub const rows = 60
@@ -19,6 +20,16 @@ pub fn cell_at(x: Column, y: Row) -> Cell {
 
 pub fn column_of(cell: Cell) -> Column { cell % columns }
 pub fn row_of(cell: Cell) -> Row { cell / columns }
+
+pub data Spot { x: Column, y: Row }
+pub Spot is Json
+
+// The spot on the map that's nearest to any pair of coordinates.
+pub fn Spot.nearest(x: Int, y: Int) -> Spot {
+  Spot { x: x.clamp(0, columns - 1), y: y.clamp(0, rows - 1) }
+}
+
+pub fn Spot.cell(self) -> Cell { cell_at(@x, @y) }
 
 // The way that something moves. A wind that heads east is what people call a west wind.
 pub table Heading | dx: Int | dy: Int | source: Str {

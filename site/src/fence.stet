@@ -1,0 +1,84 @@
+// One straight reed fence.
+import json { Json }
+import ./grid { Area, Cell, Spot, cell_at, cell_count }
+
+// A fence stands this many slabs above the sand that it's planted in.
+pub const fence_height = 12
+
+pub data Fence { from: Spot, to: Spot }
+pub Fence is Json
+
+// The meters of reed that it takes, which is its length rounded up.
+pub fn Fence.length(self) -> Size {
+  claim result * result >= @length_squared()
+  claim result == 0 or (result - 1) * (result - 1) < @length_squared()
+
+  var meters = 0
+  while meters * meters < @length_squared() {
+    invariant meters == 0 or (meters - 1) * (meters - 1) < @length_squared()
+
+    meters += 1
+  }
+
+  meters
+}
+
+fn Fence.length_squared(self) -> Int {
+  (@to.x - @from.x) * (@to.x - @from.x) + (@to.y - @from.y) * (@to.y - @from.y)
+}
+
+// Each cell shares a side with the one before it, so a slanting wind finds no gap between corners.
+pub fn Fence.cells(self) -> List<Cell> {
+  (across, down) = ((@to.x - @from.x).abs(), (@to.y - @from.y).abs())
+  var x = @from.x, y = @from.y, cells: List<Cell> = [@from.cell()]
+  for _ in 0..across + down {
+    lags_across = (2 * (x - @from.x).abs() + 1) * down < (2 * (y - @from.y).abs() + 1) * across
+    if lags_across { x += (@to.x - x).clamp(-1, 1) } else { y += (@to.y - y).clamp(-1, 1) }
+    cells.push(cell_at(x, y))
+  }
+
+  cells
+}
+
+pub fn Fence.crosses(self, area: Area) -> Bool { @cells().any(cell => area.has(cell)) }
+
+// Pulls the far end in until the fence takes no more than so many meters.
+pub fn Fence.cut_to(self, meters: Size) -> Fence {
+  claim result.length() <= meters and result.from == @from
+  claim if @length() <= meters { result == self }
+
+  whole = @length()
+  if whole <= meters { return self }
+  for kept in reverse 1..whole {
+    x = @from.x + (@to.x - @from.x) * kept / whole
+    y = @from.y + (@to.y - @from.y) * kept / whole
+    shorter = Fence { from: @from, to: Spot.nearest(x, y) }
+    if shorter.length() <= meters { return shorter }
+  }
+
+  Fence { from: @from, to: @from }
+}
+
+// Slides the whole fence as far as it can go without leaving the map.
+pub fn Fence.shifted(self, dx: Int, dy: Int) -> Fence {
+  first = Spot.nearest(@from.x + dx, @from.y + dy)
+  to = Spot.nearest(@to.x + first.x - @from.x, @to.y + first.y - @from.y)
+  Fence { from: Spot.nearest(@from.x + to.x - @to.x, @from.y + to.y - @to.y), to }
+}
+
+// For each cell, the height of the top of its fence, or 0 if it has none.
+pub fn tops_of(fences: [Fence], depths: [u8]) -> List<u8> {
+  require depths.size == cell_count
+  claim result.size == cell_count
+
+  var tops = List.filled(cell_count, u8(0))
+  for fence in fences {
+    for cell in fence.cells() { tops[cell] = depths[cell] + fence_height }
+  }
+
+  tops
+}
+
+pub fn between(x1: Int, y1: Int, x2: Int, y2: Int) -> Fence {
+  Fence { from: Spot { x: x1, y: y1 }, to: Spot { x: x2, y: y2 } }
+}
