@@ -11,7 +11,7 @@ import ./weather { Wind }
 const steepest_step = 2
 
 // The desert beyond the border feeds each cell on the upwind edge until it's this deep.
-const depth_beyond_border = 6
+const depth_beyond_border = 5
 
 // The slabs that lay over the city at the start are kept apart, to show where they end up. They
 // move just as the rest do.

@@ -4,7 +4,7 @@ import ./grid { Cell, Heading, cell_at, is_on_map }
 import ./weather { veer }
 
 // Sand bounces off hard ground and sticks to other sand, which is why it gathers into dunes.
-const chance_to_land_on_sand = 42
+const chance_to_land_on_sand = 48
 const chance_to_land_on_bare_ground = 3
 const swerving_chance = 10
 

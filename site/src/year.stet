@@ -1,0 +1,88 @@
+// A whole year of winds, worked out at once so that the page can replay it from any day.
+import ./desert { Desert }
+import ./dig { Dig }
+import ./discovery { discovery_day, stayed_bare }
+import ./fence { Fence, tops_of }
+import ./grid { Area, Cell, cell_count }
+import ./weather { days_in_year }
+
+// The camp is lost when its sand is this many slabs deep on average.
+pub const burial_depth = 10
+
+pub type Year {
+  // evenings[n] is the desert at the end of day n. They stop early if the camp is buried.
+  pub readonly evenings: List<Desert>,
+  pub readonly fence_tops: List<u8>,
+  pub readonly is_camp_buried: Bool,
+  // For each room, the day when it was discovered.
+  pub readonly discoveries: List<Size?>,
+  // For each cell, the first evening when it was bare.
+  pub readonly glimpses: List<Size?>,
+}
+  claim 1 <= @evenings.size <= days_in_year + 1
+
+pub fn Year.run(dig: Dig, fences: [Fence]) -> Year {
+  // Each evening's count of slabs goes back to the same first morning.
+  claim every desert in result.evenings { desert.at_start() == result.evenings[0].at_start() }
+
+  // A room is discovered on a day when its floor has stayed bare for long enough, and no room that
+  // had such a day is missed.
+  claim result.discoveries.size == dig.rooms.size
+  claim every i, room in dig.rooms {
+    match result.discoveries[i] {
+      some(day) => stayed_bare(result.evenings, room.floor, dig.days_required, day)
+      none => every day in 0..result.evenings.size {
+        not stayed_bare(result.evenings, room.floor, dig.days_required, day)
+      }
+    }
+  }
+
+  depths = dig.first_depths()
+  fence_tops = tops_of(fences, depths)
+  var desert = Desert(depths, dig.city)
+  var evenings: List<Desert> = [desert]
+  for day in 1..=days_in_year {
+    if is_burying_camp(desert, dig) { break }
+    desert.pass_day(dig.climate.wind_on(day), fence_tops, dig.climate.luck_on(day))
+    evenings.push(desert)
+  }
+
+  Year {
+    is_camp_buried: is_burying_camp(desert, dig),
+    discoveries: dig.rooms.map(room => discovery_day(evenings, room.floor, dig.days_required)),
+    glimpses: first_bare_evenings(evenings),
+    fence_tops,
+    evenings,
+  }
+}
+
+pub fn Year.last_day(self) -> Size { @evenings.size - 1 }
+
+pub fn Year.is_discovered(self, room: Size, day: Size) -> Bool {
+  @discoveries[room] is some(found_on) and found_on <= day
+}
+
+pub fn Year.is_glimpsed(self, cell: Cell, day: Size) -> Bool {
+  @glimpses[cell] is some(seen_on) and seen_on <= day
+}
+
+pub fn Year.rooms_found(self, day: Size) -> Size {
+  @discoveries.count(discovery => discovery is some(found_on) and found_on <= day)
+}
+
+pub fn slabs_on(desert: Desert, area: Area) -> Int { area.cells().sum(cell => desert.depth(cell)) }
+
+fn is_burying_camp(desert: Desert, dig: Dig) -> Bool {
+  slabs_on(desert, dig.camp) >= burial_depth * dig.camp.size()
+}
+
+fn first_bare_evenings(evenings: [Desert]) -> List<Size?> {
+  var glimpses = List<Size?>.filled(cell_count, none)
+  for day, desert in reverse evenings {
+    for cell in 0..cell_count {
+      if desert.depth(cell) == 0 { glimpses[cell] = day }
+    }
+  }
+
+  glimpses
+}
