@@ -2,7 +2,7 @@
 import math { tau }
 import ./dice { Dice }
 import ./fence { Fence }
-import ./grid { Area, Heading, cell_count, column_of, row_of }
+import ./grid { Area, Cell, Heading, cell_at, cell_count, column_of, row_of }
 import ./weather { Climate }
 
 pub type Paving = earth | brick | flagstone | mosaic | pool
@@ -27,6 +27,25 @@ pub data Dig {
   foremans_fences: List<Fence>,
   // How many rooms earn one, two and three stars.
   targets: [Size; 3],
+}
+
+// Neighboring rooms share a wall, whose cells are listed once.
+pub fn Dig.walls(self) -> List<Cell> {
+  @city.cells().filter(cell => {
+    @rooms.any(room => room.floor.grown().has(cell) and not room.floor.has(cell))
+      and not @rooms.any(room => room.doorway() == cell)
+  })
+}
+
+fn Room.doorway(self) -> Cell {
+  cell_at(
+    place_in_wall(@floor.x, @floor.width, @door.dx),
+    place_in_wall(@floor.y, @floor.height, @door.dy),
+  )
+}
+
+fn place_in_wall(start: Int, size: Int, side: Int) -> Int {
+  if side < 0 { start - 1 } else if side > 0 { start + size } else { start + size / 2 }
 }
 
 const thinnest_cover = 2.8

@@ -66,3 +66,12 @@ pub fn Area.cells(self) -> List<Cell> {
 
   cells
 }
+
+pub fn Area.middle(self) -> (F64, F64) {
+  (F64(@x) + F64(@width) / 2.0, F64(@y) + F64(@height) / 2.0)
+}
+
+// The area with one more cell on every side, which has to be on the map too.
+pub fn Area.grown(self) -> Area {
+  Area { x: @x - 1, y: @y - 1, width: @width + 2, height: @height + 2 }
+}

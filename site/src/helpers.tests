@@ -1,0 +1,12 @@
+import test_tabs { BrowserTab, TestColor, css }
+
+// The color of one of the map's canvases, in the middle of a cell.
+pub fn color_of(tab: BrowserTab, canvas: Str, x: Int, y: Int) -> TestColor {
+  (left, top) = pixel_of(tab, x, y)
+  tab.color_at(css(canvas), left, top)
+}
+
+fn pixel_of(tab: BrowserTab, x: Int, y: Int) -> (F64, F64) {
+  map = tab.bounding_box(css(".map"))
+  ((F64(x) + 0.5) * map.width / 96.0, (F64(y) + 0.5) * map.height / 60.0)
+}

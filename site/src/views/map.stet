@@ -1,0 +1,75 @@
+// The map is a stack of canvases, so that each is repainted only when what it shows has changed.
+import browser
+import ../expedition
+import ../grid { columns, rows }
+import ../paint/dunes
+import ../paint/field { picture_height, picture_width }
+import ../paint/marks
+import ../paint/pen { fresh_pen }
+import ../paint/ruins
+
+var texture = dunes.Texture()
+
+pub view DesertMap() {
+  <div class="map">
+    <Ground/>
+    <Dunes/>
+    <Marks/>
+    <RoomNumbers/>
+  </div>
+}
+
+view Ground() {
+  task paint {
+    restart on expedition.dig.id
+
+    await next_draw()
+    ruins.paint(fresh_pen(document.element("canvas#ground")) else return, expedition.dig)
+  }
+
+  <canvas id="ground" width="1920" height="1200" aria-hidden="true"></canvas>
+}
+
+view Dunes() {
+  task paint {
+    restart on expedition.dig.id
+
+    await next_draw()
+    pen = fresh_pen(document.element("canvas#dunes")) else return
+    pixels = dunes.picture([expedition.first_desert], @texture)
+    pen.put_image_data(ImageData(Uint8ClampedArray(pixels), picture_width, picture_height), 0, 0)
+  }
+
+  <canvas id="dunes" width={picture_width} height={picture_height} aria-hidden="true"></canvas>
+}
+
+view Marks() {
+  task paint {
+    restart on expedition.dig.id
+
+    await next_draw()
+    pen = fresh_pen(document.element("canvas#marks")) else return
+    marks.paint_survey(pen, expedition.dig.rooms.map(room => room.floor), "rgb(70 35 20 / 0.8)")
+    marks.paint_camp(pen, expedition.dig.camp, expedition.first_desert)
+  }
+
+  <canvas id="marks" width="1920" height="1200" aria-hidden="true"></canvas>
+}
+
+view RoomNumbers() {
+  for i, room in expedition.dig.rooms key i {
+    <Pin at={room.floor.middle()} class="room-number">"{i + 1}"</Pin>
+  }
+}
+
+// A label whose middle is at a point on the map.
+pub view Pin(at: (F64, F64), children: view(), ...span) {
+  <span
+    class="pin"
+    style.left="{at.0 * 100.0 / F64(columns)}%"
+    style.top="{at.1 * 100.0 / F64(rows)}%"
+    ...
+  >
+    children()
+  </span>
+}
