@@ -68,3 +68,24 @@ h2 { margin: 0; font-size: 1.35rem; font-weight: 500 }
   white-space: nowrap;
   pointer-events: none;
 }
+
+/* Planning */
+
+.toolbar { display: flex; align-items: center; gap: 0.25rem; min-height: 2.5rem }
+.toolbar p { flex: 1; margin: 0; color: var(--muted-foreground); font-size: 0.9rem }
+
+.fencing { position: absolute; inset: 0; cursor: crosshair; touch-action: none; outline-offset: -3px }
+.fencing.over-fence { cursor: grab }
+
+.fence-length { padding: 0.2em 0.45em; border-radius: 1em; background: #3d2a14; color: #fffaf0 }
+
+.cursor { display: none; width: 2cqw; height: 2cqw; border: 2px solid #fff; border-radius: 50%; box-shadow: 0 0 0 2px var(--ink) }
+.fencing:focus-visible .cursor { display: block }
+
+.gauge { display: grid; grid-template-columns: 1fr auto; gap: 0.3rem; font-weight: 400 }
+.gauge b { font-variant-numeric: tabular-nums }
+.gauge progress { grid-column: 1 / -1; width: 100% }
+
+.fences { display: flex; flex-wrap: wrap; gap: 0.4rem; margin: 0; padding: 0; list-style: none }
+.fences:empty { display: none }
+.fences li { display: flex; align-items: center; margin: 0; padding-left: 0.7rem; border: 1px solid var(--border); border-radius: var(--radius) }

@@ -40,6 +40,12 @@ pub fn Fence.cells(self) -> List<Cell> {
   cells
 }
 
+// The point that's this share of the way from one end to the other.
+pub fn Fence.point_at(self, share: F64) -> (F64, F64) {
+  (x, y) = @from.middle()
+  (x + share * F64(@to.x - @from.x), y + share * F64(@to.y - @from.y))
+}
+
 pub fn Fence.crosses(self, area: Area) -> Bool { @cells().any(cell => area.has(cell)) }
 
 // Pulls the far end in until the fence takes no more than so many meters.

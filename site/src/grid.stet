@@ -29,7 +29,10 @@ pub fn Spot.nearest(x: Int, y: Int) -> Spot {
   Spot { x: x.clamp(0, columns - 1), y: y.clamp(0, rows - 1) }
 }
 
+pub fn Spot.of_cell(cell: Cell) -> Spot { Spot { x: column_of(cell), y: row_of(cell) } }
 pub fn Spot.cell(self) -> Cell { cell_at(@x, @y) }
+
+pub fn Spot.middle(self) -> (F64, F64) { (F64(@x) + 0.5, F64(@y) + 0.5) }
 
 // The way that something moves. A wind that heads east is what people call a west wind.
 pub table Heading | dx: Int | dy: Int | source: Str {

@@ -6,7 +6,19 @@ pub fn color_of(tab: BrowserTab, canvas: Str, x: Int, y: Int) -> TestColor {
   tab.color_at(css(canvas), left, top)
 }
 
-fn pixel_of(tab: BrowserTab, x: Int, y: Int) -> (F64, F64) {
+pub fn point_at_cell(tab: BrowserTab, x: Int, y: Int) {
+  (left, top) = pixel_of(tab, x, y)
+  tab.point_at(css(".map"), left, top)
+}
+
+pub fn drag(tab: BrowserTab, x1: Int, y1: Int, x2: Int, y2: Int) {
+  point_at_cell(tab, x1, y1)
+  tab.pointer_down()
+  point_at_cell(tab, x2, y2)
+  tab.pointer_up()
+}
+
+pub fn pixel_of(tab: BrowserTab, x: Int, y: Int) -> (F64, F64) {
   map = tab.bounding_box(css(".map"))
   ((F64(x) + 0.5) * map.width / 96.0, (F64(y) + 0.5) * map.height / 60.0)
 }

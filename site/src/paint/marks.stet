@@ -1,6 +1,7 @@
 // What the expedition has put on top of the sand.
 import browser
 import ../desert { Desert }
+import ../fence { Fence, fence_height }
 import ../grid { Area }
 import ../year { burial_depth, slabs_on }
 import ./pen { Pen, fill_disc, fill_polygon, stroke_line }
@@ -22,6 +23,32 @@ pub fn paint_survey(pen: Pen, floors: [Area], color: Str) {
   }
 
   pen.set_line_dash([])
+}
+
+// Each stake casts a shadow as long as the part of it that's above the sand, and a buried one
+// leaves only a faint dot.
+pub fn paint_fence(pen: Pen, fence: Fence, tops: [u8], desert: Desert, color: Str) {
+  cells = fence.cells()
+  stakes = 3 * max(fence.length(), 1)
+  for stake in 0..=stakes {
+    (x, y) = fence.point_at(F64(stake) / F64(stakes))
+    cell = cells[stake * (cells.size - 1) / stakes]
+    showing = F64(tops[cell] - desert.depth(cell)) / F64(fence_height)
+    if showing <= 0.0 {
+      fill_disc(pen, x, y, 0.07, shadow)
+      continue
+    }
+
+    stroke_line(pen, (x, y), (x + 1.7 * showing, y + 0.7 * showing), 0.17, shadow)
+    fill_disc(pen, x, y, if stake % 6 == 0 { 0.3 } else { 0.2 }, color)
+  }
+}
+
+pub fn paint_handles(pen: Pen, fence: Fence, color: Str) {
+  for (x, y) in [fence.from.middle(), fence.to.middle()] {
+    fill_disc(pen, x, y, 0.65, color)
+    fill_disc(pen, x, y, 0.4, "#fffaf0")
+  }
 }
 
 // The tents sink to their ridges as the sand rises.

@@ -1,12 +1,15 @@
 // The map is a stack of canvases, so that each is repainted only when what it shows has changed.
 import browser
 import ../expedition
-import ../grid { columns, rows }
+import ../fence { tops_of }
 import ../paint/dunes
 import ../paint/field { picture_height, picture_width }
 import ../paint/marks
 import ../paint/pen { fresh_pen }
 import ../paint/ruins
+import ../planning
+import ./fencing { Fencing }
+import ./pin { Pin }
 
 var texture = dunes.Texture()
 
@@ -16,6 +19,7 @@ pub view DesertMap() {
     <Dunes/>
     <Marks/>
     <RoomNumbers/>
+    <Fencing/>
   </div>
 }
 
@@ -45,12 +49,18 @@ view Dunes() {
 
 view Marks() {
   task paint {
-    restart on expedition.dig.id
+    restart on expedition.dig.id, planning.fences
 
     await next_draw()
     pen = fresh_pen(document.element("canvas#marks")) else return
     marks.paint_survey(pen, expedition.dig.rooms.map(room => room.floor), "rgb(70 35 20 / 0.8)")
     marks.paint_camp(pen, expedition.dig.camp, expedition.first_desert)
+    tops = tops_of(planning.fences, expedition.first_desert.depths())
+    for fence in planning.fences {
+      color = if fence.crosses(expedition.dig.camp) { "#c22f22" } else { "#3d2a14" }
+      marks.paint_fence(pen, fence, tops, expedition.first_desert, color)
+      marks.paint_handles(pen, fence, color)
+    }
   }
 
   <canvas id="marks" width="1920" height="1200" aria-hidden="true"></canvas>
@@ -60,16 +70,4 @@ view RoomNumbers() {
   for i, room in expedition.dig.rooms key i {
     <Pin at={room.floor.middle()} class="room-number">"{i + 1}"</Pin>
   }
-}
-
-// A label whose middle is at a point on the map.
-pub view Pin(at: (F64, F64), children: view(), ...span) {
-  <span
-    class="pin"
-    style.left="{at.0 * 100.0 / F64(columns)}%"
-    style.top="{at.1 * 100.0 / F64(rows)}%"
-    ...
-  >
-    children()
-  </span>
 }

@@ -1,0 +1,60 @@
+// A fence that's in the player's hand. The plan doesn't change until it's put down.
+import ./fence { Fence }
+import ./grid { Spot }
+import ./plan { Plan, Refusal }
+
+// How close to a fence, in cells, a press has to be to pick it up.
+const reach = 1
+
+// The hand holds the fence's `to` end, or else the whole of it, as it lay when it was picked up.
+pub type Grip = end | whole(picked_up: Fence, at: Spot)
+
+// `replaces` is the fence's place in the plan, unless it's a new one.
+pub data Draft { fence: Fence, grip: Grip, replaces: Size? }
+
+// Picks up the end or the middle of a fence at this spot, or else starts a new one.
+pub fn Draft.new(plan: Plan, spot: Spot) -> Draft {
+  index = fence_near(plan, spot)
+    else return Draft { fence: Fence { from: spot, to: spot }, grip: :end, replaces: none }
+
+  fence = plan.fences[index]
+  (to_start, to_end) = (steps_between(fence.from, spot), steps_between(fence.to, spot))
+  if min(to_start, to_end) > reach {
+    return Draft { fence, grip: :whole(fence, spot), replaces: index }
+  }
+
+  held = if to_end <= to_start { fence } else { Fence { from: fence.to, to: fence.from } }
+  Draft { fence: held, grip: :end, replaces: index }
+}
+
+// The last fence in the plan that's within reach of this spot.
+pub fn fence_near(plan: Plan, spot: Spot) -> Size? {
+  plan.fences.find_last_where(fence => {
+    fence.cells().any(cell => steps_between(Spot.of_cell(cell), spot) <= reach)
+  })
+}
+
+fn steps_between(a: Spot, b: Spot) -> Int { max((a.x - b.x).abs(), (a.y - b.y).abs()) }
+
+// A fence stops growing when the reed runs out.
+pub fn Draft.drag_to(edit self, spot: Spot, plan: Plan) {
+  @fence = match @grip {
+    :end => Fence { from: @fence.from, to: spot }.cut_to(@rest_of(plan).reed_left())
+    :whole(picked_up, at) => picked_up.shifted(spot.x - at.x, spot.y - at.y)
+  }
+}
+
+pub fn Draft.refusal(self, plan: Plan) -> Refusal? { @rest_of(plan).refusal(@fence) }
+
+// The plan's fences as they'd be if this one were put down now.
+pub fn Draft.among(self, plan: Plan) -> List<Fence> {
+  var fences = plan.fences
+  if @replaces is some(index) { fences[index] = @fence } else { fences.push(@fence) }
+  fences
+}
+
+fn Draft.rest_of(self, plan: Plan) -> Plan {
+  var rest = plan
+  if @replaces is some(index) { rest.remove(index) }
+  rest
+}

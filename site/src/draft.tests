@@ -1,0 +1,31 @@
+import ./fence { between }
+import ./grid { Area }
+
+const camp = Area { x: 50, y: 20, width: 5, height: 5 }
+const two_fences = Plan(30, camp, fences: [between(10, 10, 10, 20), between(30, 5, 35, 5)])
+
+fn dragged(x1: Int, y1: Int, x2: Int, y2: Int) -> List<Fence> {
+  var draft = Draft(two_fences, Spot { x: x1, y: y1 })
+  draft.drag_to(Spot { x: x2, y: y2 }, two_fences)
+  draft.among(two_fences)
+}
+
+test "a new fence stops where the reed runs out" {
+  expect dragged(70, 0, 70, 50) == two_fences.fences + [between(70, 0, 70, 15)]
+}
+
+test "either end can be dragged, and the fence's own reed is used again" {
+  expect dragged(11, 21, 10, 59) == [between(10, 10, 10, 35), between(30, 5, 35, 5)]
+  expect dragged(10, 10, 10, 15) == [between(10, 20, 10, 15), between(30, 5, 35, 5)]
+}
+
+test "a fence that's held by its middle moves whole" {
+  expect dragged(11, 15, 14, 13) == [between(13, 8, 13, 18), between(30, 5, 35, 5)]
+}
+
+test "putting down a draft that isn't refused loses no fence" (press: Spot, path: List<Spot>) {
+  var draft = Draft(two_fences, each(press, Spot { x: 10, y: 15 }, Spot { x: 30, y: 5 }))
+  for spot in path { draft.drag_to(spot, two_fences) }
+  fences = draft.among(two_fences)
+  expect (draft.refusal(two_fences) is none) == (Plan(30, camp, fences: fences).fences == fences)
+}

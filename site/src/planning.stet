@@ -1,0 +1,67 @@
+// The player's plan for the dig that's open, and the fence that's in their hand.
+import extra/undo
+import widgets/toasts
+import ./digs/inn { inn }
+import ./draft { Draft }
+import ./fence { Fence }
+import ./grid { Spot }
+import ./plan { Plan, Refusal, shortest_fence }
+
+pub var plan = Plan(inn.cartload, inn.camp)
+pub var draft: Draft? = none
+pub var history = undo.History<Plan>.new()
+
+// These count the fence in hand too.
+pub live fences = if @draft is some(draft) { draft.among(@plan) } else { @plan.fences }
+pub live reed_left = @plan.cartload - @fences.sum(fence => fence.length())
+
+pub fn pick_up(spot: Spot) { @draft = Draft(@plan, spot) }
+
+pub fn drag_to(spot: Spot) {
+  if edit @draft is some(draft) { draft.drag_to(spot, @plan) }
+}
+
+pub fn let_go() { @draft = none }
+
+pub fn put_down() {
+  held = @draft.take() else return
+  if held.refusal(@plan) is some(refusal) {
+    toasts.show(explain(refusal, held), kind: :info)
+  } else {
+    replace_fences(held.among(@plan))
+  }
+}
+
+fn explain(refusal: Refusal, held: Draft) -> Text {
+  is_cart_empty = held.replaces is none and @plan.reed_left() < shortest_fence
+  if refusal == :crosses_camp {
+    "A fence can't run through the camp."
+  } else if refusal == :not_enough_reed or is_cart_empty {
+    "The cart is out of reed. Shorten or remove a fence first."
+  } else {
+    "Drag out a fence at least {shortest_fence} m long."
+  }
+}
+
+pub fn remove(index: Size) {
+  var rest = copy @plan.fences
+  _ = rest.remove(index)
+  replace_fences(rest)
+}
+
+// Every change of plan empties the hand, since a draft refers to the plan that it came from.
+pub fn replace_fences(chosen: [Fence]) {
+  @draft = none
+  next = Plan(@plan.cartload, @plan.camp, fences: chosen)
+  @history.change(edit @plan, it => it = next)
+}
+
+pub fn undo_change() {
+  @draft = none
+  @history.undo(edit @plan)
+}
+
+pub fn redo_change() {
+  @draft = none
+  @history.redo(edit @plan)
+}

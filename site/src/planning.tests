@@ -1,0 +1,82 @@
+import test_tabs { BrowserTab, css, open_blank_tab, open_tab }
+import ./helpers { color_of, drag, pixel_of, point_at_cell }
+
+with test_tabs
+
+fn fence_list(tab: BrowserTab) -> List<Text> { tab.texts(css(".fences li")) }
+fn cart(tab: BrowserTab) -> Text { tab.texts(css(".reed-left")).join("") }
+
+test "a drag plants a fence where it was drawn, and takes reed from the cart" {
+  tab = open_tab("/")
+  drag(tab, 10, 10, 16, 18)
+  expect fence_list(tab) == ["10 m"] and cart(tab) == "40 of 50 m"
+  expect color_of(tab, "#marks", 13, 14).a == 255 and color_of(tab, "#marks", 10, 18).a == 0
+
+  drag(tab, 13, 14, 13, 34)
+  expect fence_list(tab) == ["10 m"]
+  expect color_of(tab, "#marks", 13, 34).a == 255 and color_of(tab, "#marks", 13, 14).a == 0
+}
+
+test "a fence stops when the cart is empty, and removing it gives the reed back" {
+  tab = open_tab("/")
+  drag(tab, 5, 5, 90, 5)
+  expect fence_list(tab) == ["50 m"] and cart(tab) == "0 of 50 m"
+  drag(tab, 5, 20, 15, 20)
+  expect tab.is_visible("The cart is out of reed. Shorten or remove a fence first.")
+  tab.click("Remove fence 1, of 50 m")
+  expect fence_list(tab) == [] and cart(tab) == "50 of 50 m"
+}
+
+test "a click, or a fence through the camp, is refused with a reason" {
+  tab = open_tab("/")
+  drag(tab, 5, 5, 5, 5)
+  expect tab.is_visible("Drag out a fence at least 2 m long.")
+  drag(tab, 20, 48, 40, 48)
+  expect tab.is_visible("A fence can't run through the camp.")
+  expect fence_list(tab) == [] and tab.is_disabled("Undo")
+}
+
+test "Escape drops the fence in hand" {
+  tab = open_tab("/")
+  point_at_cell(tab, 10, 10)
+  tab.pointer_down()
+  point_at_cell(tab, 10, 30)
+  expect cart(tab) == "30 of 50 m"
+  tab.press("escape")
+  point_at_cell(tab, 10, 35)
+  tab.pointer_up()
+  expect fence_list(tab) == [] and cart(tab) == "50 of 50 m"
+}
+
+test "a fence can be planted and removed by keyboard" {
+  tab = open_tab("/")
+  tab.focus(css(".fencing"))
+  for key in ["enter", "shift+down", "down", "down", "enter"] { tab.press(key) }
+  expect fence_list(tab) == ["7 m"]
+  tab.press("delete")
+  expect fence_list(tab) == []
+}
+
+test "a finger plants a fence too" {
+  tab = open_blank_tab()
+  tab.add_touch_screen()
+  tab.visit("/")
+  (from, to) = (pixel_of(tab, 10, 10), pixel_of(tab, 10, 22))
+  tab.finger_down(css(".map"), from.0, from.1)
+  tab.finger_move(css(".map"), to.0, to.1)
+  tab.finger_up()
+  expect fence_list(tab) == ["12 m"]
+}
+
+test "Undo and Redo step through the changes, including Clear" {
+  tab = open_tab("/")
+  tab.click("Ask the foreman")
+  drag(tab, 5, 5, 9, 5)
+  tab.click("Clear")
+  tab.click("Undo")
+  expect fence_list(tab) == ["16 m", "4 m"]
+  tab.click("Undo")
+  expect fence_list(tab) == ["16 m"]
+  tab.click("Redo")
+  expect fence_list(tab) == ["16 m", "4 m"]
+}

@@ -1,0 +1,97 @@
+// The layer of the map on which fences are placed, by pointer or by keyboard.
+import ../draft { fence_near }
+import ../grid { Spot, columns, rows }
+import ../planning
+import ./pin { Pin }
+
+// With Shift held, an arrow key moves the cursor this many cells.
+const long_stride = 5
+
+pub view Fencing() {
+  var cursor = Spot { x: 20, y: 20 }
+
+  // Only the pointer that picked up a fence can move it, so that a second finger does nothing.
+  var holder: Int? = none
+
+  fn move_cursor(spot: Spot) {
+    @cursor = spot
+    planning.drag_to(spot)
+  }
+
+  fn press(event: PointerEvent) {
+    if event.button != 0 or @holder is not none { return }
+    @holder = event.id
+    @cursor = spot_under(event)
+    planning.pick_up(@cursor)
+  }
+
+  fn follow(event: PointerEvent) {
+    is_following = if @holder is some(id) { id == event.id } else { planning.draft is none }
+    if is_following and spot_under(event) != @cursor { move_cursor(spot_under(event)) }
+  }
+
+  fn release(event: PointerEvent, is_finished: Bool) {
+    if @holder != event.id { return }
+    @holder = none
+    if is_finished { planning.put_down() } else { planning.let_go() }
+  }
+
+  fn press_key(event: KeyEvent) {
+    stride = if event.shift { long_stride } else { 1 }
+    match event.key {
+      "ArrowLeft" => move_cursor(Spot.nearest(@cursor.x - stride, @cursor.y))
+      "ArrowRight" => move_cursor(Spot.nearest(@cursor.x + stride, @cursor.y))
+      "ArrowUp" => move_cursor(Spot.nearest(@cursor.x, @cursor.y - stride))
+      "ArrowDown" => move_cursor(Spot.nearest(@cursor.x, @cursor.y + stride))
+      "Enter" | " " => if planning.draft is none {
+        planning.pick_up(@cursor)
+      } else {
+        planning.put_down()
+      }
+      "Escape" => planning.let_go()
+      "Delete" | "Backspace" => if fence_near(planning.plan, @cursor) is some(index) {
+        planning.remove(index)
+      }
+      else => return
+    }
+
+    event.prevent_default()
+  }
+
+  <div
+    class="fencing"
+    class.over-fence={fence_near(planning.plan, @cursor) is not none}
+    role="application"
+    tabindex="0"
+    aria-label="Fences. Arrow keys move, Enter starts or ends a fence, and Delete removes one."
+    on.pointerdown={press(event)}
+    on.pointermove={follow(event)}
+    on.pointerup={release(event, true)}
+    on.pointercancel={release(event, false)}
+    on.keydown={press_key(event)}
+    on.blur={
+      @holder = none
+      planning.let_go()
+    }
+  >
+    for i, fence in planning.fences key i {
+      (x, y) = fence.point_at(0.5)
+      <Pin
+        at={(x.clamp(2.5, F64(columns) - 2.5), y.clamp(1.2, F64(rows) - 1.2))}
+        class="fence-length"
+      >
+        "{fence.length()} m"
+      </Pin>
+    }
+    <Pin at={@cursor.middle()} class="cursor" aria-live="polite">
+      <span class="sr-only">"{@cursor.x} m east, {@cursor.y} m south"</span>
+    </Pin>
+  </div>
+}
+
+fn spot_under(event: PointerEvent) -> Spot {
+  Spot {
+    x: (event.x * F64(columns) / event.width).floor().to_int_clamped(0, columns - 1),
+    y: (event.y * F64(rows) / event.height).floor().to_int_clamped(0, rows - 1),
+  }
+}
