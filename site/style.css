@@ -89,3 +89,36 @@ h2 { margin: 0; font-size: 1.35rem; font-weight: 500 }
 .fences { display: flex; flex-wrap: wrap; gap: 0.4rem; margin: 0; padding: 0; list-style: none }
 .fences:empty { display: none }
 .fences li { display: flex; align-items: center; margin: 0; padding-left: 0.7rem; border: 1px solid var(--border); border-radius: var(--radius) }
+
+/* The year */
+
+.timeline { display: grid; gap: 0.25rem }
+.timeline input { width: 100%; margin: 0 }
+
+.seasons { display: grid; grid-template-columns: repeat(4, 1fr); gap: 2px }
+
+.seasons button {
+  display: flex;
+  align-items: center;
+  gap: 0.7rem;
+  padding: 0.45rem 0.8rem;
+  border-top: 2px solid transparent;
+  border-radius: 0 0 var(--radius) var(--radius);
+  background: var(--card);
+  line-height: 1.25;
+}
+
+.seasons button[aria-pressed="true"] { border-color: var(--gold); background: var(--muted) }
+.seasons small { display: block; color: var(--muted-foreground) }
+.vane { display: inline-flex; color: var(--gold); font-size: 1.4rem }
+
+.transport { display: flex; gap: 0.35rem }
+.transport select { width: auto }
+
+.date { display: flex; align-items: start; justify-content: space-between; gap: 0.5rem }
+.date h2 { font-variant-numeric: lining-nums tabular-nums }
+.date p { color: var(--muted-foreground) }
+
+@media (max-width: 40rem) {
+  .seasons button { flex-direction: column; gap: 0.1rem; padding: 0.3rem; font-size: 0.8rem; text-align: center }
+}

@@ -1,23 +1,24 @@
 // Let the Wind Dig, a game of uncovering a buried city with nothing but fences.
 import widgets/toasts
 import widgets/tooltips
-import ./expedition
-import ./views/cart { Cart, PlanTools }
+import ./replay
+import ./views/cart { PlanTools }
 import ./views/map { DesertMap }
+import ./views/notebook { Notebook }
+import ./views/timeline { Timeline, Transport }
 
 view Page() {
   <div class="app dark">
     <header class="masthead"><h1>"Let the Wind Dig"</h1></header>
     <main>
       <div class="stage">
-        <PlanTools/>
+        <div class="toolbar" inert={replay.start.running}>
+          if replay.year is none { <PlanTools/> } else { <Transport/> }
+        </div>
         <DesertMap/>
+        <Timeline/>
       </div>
-      <aside class="notebook">
-        <h2>{expedition.dig.title}</h2>
-        <p class="muted">{expedition.dig.brief}</p>
-        <Cart/>
-      </aside>
+      <Notebook/>
     </main>
     <toasts.ToastList/>
     <tooltips.Tooltips/>

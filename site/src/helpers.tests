@@ -1,4 +1,4 @@
-import test_tabs { BrowserTab, TestColor, css }
+import test_tabs { BrowserTab, TestColor, css, becomes_true }
 
 // The color of one of the map's canvases, in the middle of a cell.
 pub fn color_of(tab: BrowserTab, canvas: Str, x: Int, y: Int) -> TestColor {
@@ -16,6 +16,14 @@ pub fn drag(tab: BrowserTab, x1: Int, y1: Int, x2: Int, y2: Int) {
   tab.pointer_down()
   point_at_cell(tab, x2, y2)
   tab.pointer_up()
+}
+
+// Starts the seasons, and stops the time-lapse at a day.
+pub fn run_to(tab: BrowserTab, day: Int) {
+  tab.click("Start the seasons")
+  expect becomes_true(1s, () => tab.is_visible("Pause"))
+  tab.click("Pause")
+  tab.type("Day", "{day}")
 }
 
 pub fn pixel_of(tab: BrowserTab, x: Int, y: Int) -> (F64, F64) {

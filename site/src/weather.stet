@@ -26,6 +26,8 @@ const veering_chance = 12
 
 pub fn season_of(day: Day) -> Season { Season.all[max(day - 1, 0) / days_in_season] }
 
+pub fn Season.first_day(self) -> Day { Int(self) * days_in_season + 1 }
+
 pub fn Climate.prevailing(self, season: Season) -> Wind { @winds[Int(season)] }
 
 // Seeds the dice that the sand is moved by on this day.

@@ -12,7 +12,6 @@ pub const burial_depth = 10
 pub type Year {
   // evenings[n] is the desert at the end of day n. They stop early if the camp is buried.
   pub readonly evenings: List<Desert>,
-  pub readonly fence_tops: List<u8>,
   pub readonly is_camp_buried: Bool,
   // For each room, the day when it was discovered.
   pub readonly discoveries: List<Size?>,
@@ -51,7 +50,6 @@ pub fn Year.run(dig: Dig, fences: [Fence]) -> Year {
     is_camp_buried: is_burying_camp(desert, dig),
     discoveries: dig.rooms.map(room => discovery_day(evenings, room.floor, dig.days_required)),
     glimpses: first_bare_evenings(evenings),
-    fence_tops,
     evenings,
   }
 }

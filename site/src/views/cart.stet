@@ -4,34 +4,32 @@ import ../expedition
 import ../planning
 
 pub view PlanTools() {
-  <div class="toolbar">
-    <p>"Drag on the sand to plant a fence. Drag a fence, or either end, to move it."</p>
-    <button
-      class="ghost icon"
-      aria-label="Undo"
-      data-tip="Undo"
-      disabled={not planning.history.can_undo()}
-      on.click={planning.undo_change()}
-    >
-      <Icon name={icons.undo_2}/>
-    </button>
-    <button
-      class="ghost icon"
-      aria-label="Redo"
-      data-tip="Redo"
-      disabled={not planning.history.can_redo()}
-      on.click={planning.redo_change()}
-    >
-      <Icon name={icons.redo_2}/>
-    </button>
-    <button
-      class="ghost"
-      disabled={planning.plan.fences.is_empty()}
-      on.click={planning.replace_fences([])}
-    >
-      "Clear"
-    </button>
-  </div>
+  <p>"Drag on the sand to plant a fence. Drag a fence, or either end, to move it."</p>
+  <button
+    class="ghost icon"
+    aria-label="Undo"
+    data-tip="Undo"
+    disabled={not planning.history.can_undo()}
+    on.click={planning.undo_change()}
+  >
+    <Icon name={icons.undo_2}/>
+  </button>
+  <button
+    class="ghost icon"
+    aria-label="Redo"
+    data-tip="Redo"
+    disabled={not planning.history.can_redo()}
+    on.click={planning.redo_change()}
+  >
+    <Icon name={icons.redo_2}/>
+  </button>
+  <button
+    class="ghost"
+    disabled={planning.plan.fences.is_empty()}
+    on.click={planning.replace_fences([])}
+  >
+    "Clear"
+  </button>
 }
 
 pub view Cart() {

@@ -8,8 +8,12 @@ import ../paint/marks
 import ../paint/pen { fresh_pen }
 import ../paint/ruins
 import ../planning
+import ../replay
 import ./fencing { Fencing }
 import ./pin { Pin }
+
+// The relief is averaged with this many earlier days.
+const steadying_days = 3
 
 var texture = dunes.Texture()
 
@@ -19,7 +23,7 @@ pub view DesertMap() {
     <Dunes/>
     <Marks/>
     <RoomNumbers/>
-    <Fencing/>
+    if replay.is_planning { <Fencing/> }
   </div>
 }
 
@@ -36,11 +40,11 @@ view Ground() {
 
 view Dunes() {
   task paint {
-    restart on expedition.dig.id
+    restart on expedition.dig.id, replay.day
 
     await next_draw()
     pen = fresh_pen(document.element("canvas#dunes")) else return
-    pixels = dunes.picture([expedition.first_desert], @texture)
+    pixels = dunes.picture(replay.evenings(steadying_days), @texture)
     pen.put_image_data(ImageData(Uint8ClampedArray(pixels), picture_width, picture_height), 0, 0)
   }
 
@@ -49,17 +53,18 @@ view Dunes() {
 
 view Marks() {
   task paint {
-    restart on expedition.dig.id, planning.fences
+    restart on expedition.dig.id, planning.fences, replay.day, replay.is_planning
 
     await next_draw()
     pen = fresh_pen(document.element("canvas#marks")) else return
+    desert = replay.evening()
     marks.paint_survey(pen, expedition.dig.rooms.map(room => room.floor), "rgb(70 35 20 / 0.8)")
-    marks.paint_camp(pen, expedition.dig.camp, expedition.first_desert)
+    marks.paint_camp(pen, expedition.dig.camp, desert)
     tops = tops_of(planning.fences, expedition.first_desert.depths())
     for fence in planning.fences {
       color = if fence.crosses(expedition.dig.camp) { "#c22f22" } else { "#3d2a14" }
-      marks.paint_fence(pen, fence, tops, expedition.first_desert, color)
-      marks.paint_handles(pen, fence, color)
+      marks.paint_fence(pen, fence, tops, desert, color)
+      if replay.is_planning { marks.paint_handles(pen, fence, color) }
     }
   }
 

@@ -1,0 +1,92 @@
+// The year that the player's fences brought, and the day of it that's on show.
+import worker
+import widgets/toasts
+import ./desert { Desert }
+import ./expedition
+import ./planning
+import ./weather { Season, season_of }
+import ./year { Year }
+
+pub table Pace | title: Str | days_a_second: F64 {
+  slow         | "Slow"     | 5.0
+  steady       | "Steady"   | 15.0
+  fast         | "Fast"     | 60.0
+}
+
+// There's no year while the player is planning.
+pub var year: Year? = none
+pub var day: Size = 0
+pub var is_playing = false
+pub var pace = Pace.steady
+var season_in_planning = Season.spring
+
+pub live is_planning = @year is none and not start.running
+pub live last_day = @year?.last_day() else 0
+pub live is_over = @year is not none and @day == @last_day
+pub live season = if @year is none { @season_in_planning } else { season_of(@day) }
+
+// The evening that's on show, after up to so many of the ones before it.
+pub fn evenings(earlier: Size) -> List<Desert> {
+  if @year is some(year) {
+    year.evenings[max(@day - earlier, 0)..@day + 1]
+  } else {
+    [expedition.first_desert]
+  }
+}
+
+pub fn evening() -> Desert { evenings(0)[0] }
+
+pub action start() {
+  skip if running
+
+  planning.let_go()
+  dig = expedition.dig
+  fences = planning.plan.fences
+  @year = await worker.run(() => Year.run(dig, fences)) else {
+    toasts.show("The winds couldn't be loaded. Check your connection, and try again.", kind: :error)
+    return
+  }
+
+  @is_playing = true
+}
+
+pub fn back_to_planning() {
+  start.stop()
+  @year = none
+  @day = 0
+  @is_playing = false
+}
+
+pub fn seek(wanted: Int) {
+  @is_playing = false
+  @day = wanted.clamp(0, @last_day)
+}
+
+pub fn play_or_pause() {
+  if @is_over { @day = 0 }
+  @is_playing = not @is_playing
+}
+
+pub fn set_pace(chosen: Pace) { @pace = chosen }
+
+pub fn show_season(chosen: Season) {
+  if @year is none { @season_in_planning = chosen } else { seek(chosen.first_day()) }
+}
+
+task play {
+  run while @is_playing
+
+  var last_frame = await Window.next_frame()
+  var days_due = 0.0
+  while @day < @last_day {
+    now = await Window.next_frame()
+
+    // A hidden tab gets no frames, so a long gap counts as a short one.
+    days_due += min(now - last_frame, 250.0) / 1000.0 * @pace.days_a_second
+    last_frame = now
+    @day += days_due.floor().to_int_clamped(0, @last_day - @day)
+    days_due -= days_due.floor()
+  }
+
+  @is_playing = false
+}

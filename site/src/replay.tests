@@ -1,0 +1,71 @@
+import test_tabs { BrowserTab, css, open_tab, wait }
+import ./helpers { color_of, drag, run_to }
+
+with test_tabs
+
+fn heading(tab: BrowserTab) -> Text { tab.texts(css("h2")).join("") }
+
+fn day_shown(tab: BrowserTab) -> Int {
+  tab.value("Day").to_int() else panic("the slider has a day")
+}
+
+test "the almanac gives each season's wind" {
+  tab = open_tab("/")
+  expect tab.texts(css(".seasons small"))
+    == ["Strong west wind", "Strong west wind", "Strong north wind", "Steady north-west wind"]
+}
+
+test "the time-lapse plays at its pace, pauses, stops at the end and replays" {
+  set_time_limit(120s)
+  tab = open_tab("/")
+  tab.set_frame_rate(5)
+  run_to(tab, 100)
+  tab.click("Play")
+  wait(2s)
+  tab.click("Pause")
+  paused_at = day_shown(tab)
+  expect 125 <= paused_at <= 130
+  wait(1s)
+  expect heading(tab) == "Day {paused_at}"
+
+  tab.type("Pace", "fast")
+  tab.click("Play")
+  wait(5s)
+  expect heading(tab) == "Day 360"
+  tab.click("Replay")
+  expect heading(tab) == "Day 0" and tab.is_visible("Pause")
+}
+
+test "the map shows the day that's chosen, and going back keeps the fences" {
+  set_time_limit(120s)
+  tab = open_tab("/")
+  drag(tab, 22, 16, 22, 38)
+  run_to(tab, 170)
+  expect color_of(tab, "#dunes", 47, 29).a == 0
+  expect tab.texts(css(".seasons [aria-pressed=true] b")) == ["Summer"]
+  tab.click("Spring: Strong west wind")
+  expect heading(tab) == "Day 1" and color_of(tab, "#dunes", 47, 29).a == 255
+
+  tab.type("Day", "170")
+  tab.click("Change the fences")
+  expect tab.texts(css(".fences li")) == ["22 m"] and color_of(tab, "#dunes", 47, 29).a == 255
+}
+
+test "fences can't be planted once the seasons have started" {
+  set_time_limit(120s)
+  tab = open_tab("/")
+  run_to(tab, 10)
+  drag(tab, 22, 16, 22, 38)
+  tab.click("Change the fences")
+  expect tab.count(css(".fences li")) == 0
+}
+
+test "the slider can't go past the day when the camp was buried" {
+  set_time_limit(120s)
+  tab = open_tab("/")
+  drag(tab, 24, 14, 24, 46)
+  run_to(tab, 350)
+  expect heading(tab) == "Day 282"
+  tab.type("Day", "340")
+  expect day_shown(tab) == 282
+}
