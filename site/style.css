@@ -7,6 +7,7 @@
   --radius: 6px;
   --ink: #40230f;
   --gold: #eeb05a;
+  --alarm: #f0705a;
 }
 
 /* The frame */
@@ -82,9 +83,9 @@ h2 { margin: 0; font-size: 1.35rem; font-weight: 500 }
 .cursor { display: none; width: 2cqw; height: 2cqw; border: 2px solid #fff; border-radius: 50%; box-shadow: 0 0 0 2px var(--ink) }
 .fencing:focus-visible .cursor { display: block }
 
-.gauge { display: grid; grid-template-columns: 1fr auto; gap: 0.3rem; font-weight: 400 }
+.gauge { display: flex; flex-flow: row wrap; justify-content: space-between; gap: 0.3rem; font-weight: 400 }
 .gauge b { font-variant-numeric: tabular-nums }
-.gauge progress { grid-column: 1 / -1; width: 100% }
+.gauge progress { width: 100% }
 
 .fences { display: flex; flex-wrap: wrap; gap: 0.4rem; margin: 0; padding: 0; list-style: none }
 .fences:empty { display: none }
@@ -122,3 +123,43 @@ h2 { margin: 0; font-size: 1.35rem; font-weight: 500 }
 @media (max-width: 40rem) {
   .seasons button { flex-direction: column; gap: 0.1rem; padding: 0.3rem; font-size: 0.8rem; text-align: center }
 }
+
+/* Findings */
+
+h3 { margin: 0; font-size: 1.05rem; font-weight: 500 }
+
+.goals { display: grid; gap: 0.5rem; margin: 0; padding: 0.8rem 0; border-block: 1px solid var(--border); list-style: none }
+.goals li { display: flex; gap: 0.6rem; margin: 0 }
+.goals svg { flex: none; margin-top: 0.2em; color: var(--gold) }
+
+.gauge.alarming { --primary: var(--alarm) }
+.gauge.alarming b { color: var(--alarm) }
+
+.rooms { display: grid; gap: 0.3rem; margin: 0; padding: 0; color: var(--muted-foreground); list-style: none }
+.rooms li { display: grid; grid-template-columns: auto 1fr auto; align-items: center; gap: 0 0.55rem; margin: 0 }
+.rooms .discovered { color: var(--foreground) }
+.rooms .bare small { color: var(--gold) }
+
+.rooms .number, .room-number { display: grid; place-items: center; width: 1.6em; height: 1.6em; border-radius: 50% }
+.rooms .number { background: var(--muted); font-size: 0.8rem }
+.room-number { background: rgb(253 230 180 / 0.55) }
+.rooms .discovered .number, .room-number.discovered { background: #176b66; color: #fff }
+
+.camp-label { color: #6e150d; font-style: italic }
+
+.news { z-index: 1; padding: 0.35em 0.6em; border-radius: 1em; background: #176b66; color: #fff; box-shadow: 0 2px 8px rgb(0 0 0 / 0.4) }
+
+@media (prefers-reduced-motion: no-preference) {
+  .news { animation: pop 0.3s ease-out }
+}
+
+@keyframes pop { from { scale: 0.3; opacity: 0 } }
+
+.ending:empty { position: absolute }
+.verdict { display: grid; gap: 0.3rem; padding: 0.7rem 0.8rem; border: 1px solid var(--gold); border-radius: var(--radius); background: var(--card) }
+.verdict.lost { border-color: var(--alarm) }
+.verdict h3 { display: flex; align-items: center; justify-content: space-between }
+
+.stars, .stars span { display: inline-flex; color: var(--muted-foreground) }
+.stars .earned { color: var(--gold) }
+.stars .earned svg { fill: currentColor }

@@ -3,6 +3,7 @@ import worker
 import widgets/toasts
 import ./desert { Desert }
 import ./expedition
+import ./findings { Progress, progress_of }
 import ./planning
 import ./weather { Season, season_of }
 import ./year { Year }
@@ -24,6 +25,11 @@ pub live is_planning = @year is none and not start.running
 pub live last_day = @year?.last_day() else 0
 pub live is_over = @year is not none and @day == @last_day
 pub live season = if @year is none { @season_in_planning } else { season_of(@day) }
+pub live rooms_found = @year?.rooms_found(@day) else 0
+
+pub live progress = List.filled_by(expedition.dig.rooms.size, room => {
+  if @year is some(year) { progress_of(expedition.dig, year, room, @day) } else { Progress.unseen }
+})
 
 // The evening that's on show, after up to so many of the ones before it.
 pub fn evenings(earlier: Size) -> List<Desert> {

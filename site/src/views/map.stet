@@ -15,6 +15,9 @@ import ./pin { Pin }
 // The relief is averaged with this many earlier days.
 const steadying_days = 3
 
+// A room's name shows on the map for this many days after it's discovered.
+const days_in_the_news = 20
+
 var texture = dunes.Texture()
 
 pub view DesertMap() {
@@ -22,7 +25,7 @@ pub view DesertMap() {
     <Ground/>
     <Dunes/>
     <Marks/>
-    <RoomNumbers/>
+    <Labels/>
     if replay.is_planning { <Fencing/> }
   </div>
 }
@@ -58,7 +61,8 @@ view Marks() {
     await next_draw()
     pen = fresh_pen(document.element("canvas#marks")) else return
     desert = replay.evening()
-    marks.paint_survey(pen, expedition.dig.rooms.map(room => room.floor), "rgb(70 35 20 / 0.8)")
+    survey_color = if replay.year is none { "rgb(70 35 20 / 0.85)" } else { "rgb(70 35 20 / 0.3)" }
+    marks.paint_survey(pen, expedition.dig.rooms.map(room => room.floor), survey_color)
     marks.paint_camp(pen, expedition.dig.camp, desert)
     tops = tops_of(planning.fences, expedition.first_desert.depths())
     for fence in planning.fences {
@@ -71,8 +75,27 @@ view Marks() {
   <canvas id="marks" width="1920" height="1200" aria-hidden="true"></canvas>
 }
 
-view RoomNumbers() {
-  for i, room in expedition.dig.rooms key i {
-    <Pin at={room.floor.middle()} class="room-number">"{i + 1}"</Pin>
+view Labels() {
+  (camp_x, _) = expedition.dig.camp.middle()
+
+  <Pin
+    at={(camp_x, F64(expedition.dig.camp.y + expedition.dig.camp.height) + 1.1)}
+    class="camp-label"
+  >
+    "Camp"
+  </Pin>
+  for i, progress in replay.progress key i {
+    room = expedition.dig.rooms[i]
+    corner = (F64(room.floor.x) + 0.7, F64(room.floor.y) + 0.7)
+    <Pin
+      at={if replay.year is none { room.floor.middle() } else { corner }}
+      class="room-number"
+      class.discovered={progress is :discovered(_)}
+    >
+      "{i + 1}"
+    </Pin>
+    if progress is :discovered(day) and replay.day < day + days_in_the_news {
+      <Pin at={room.floor.middle()} class="news">{room.name}</Pin>
+    }
   }
 }

@@ -1,8 +1,11 @@
 // The panel beside the map.
 import icons { Icon }
 import ../expedition
+import ../findings
 import ../replay
+import ../year { burial_depth }
 import ./cart { Cart }
+import ./diary { CampGauge, Rooms, Verdict }
 import ./timeline { describe }
 
 pub view Notebook() {
@@ -14,6 +17,17 @@ pub view Notebook() {
 view Briefing() {
   <h2>{expedition.dig.title}</h2>
   <p class="muted">{expedition.dig.brief}</p>
+  <ul class="goals">
+    <li>
+      <Icon name={icons.landmark}/>
+      "A room is discovered when its whole floor stays bare for {expedition.dig.days_required} days in a row."
+    </li>
+    <li><Icon name={icons.tent}/>"The camp is lost if its sand gets {burial_depth} slabs deep."</li>
+    <li>
+      <Icon name={icons.star}/>
+      "Find {expedition.dig.targets[0]}, {expedition.dig.targets[1]} or {expedition.dig.targets[2]} rooms for one, two or three stars."
+    </li>
+  </ul>
   <div class="stack" inert={not replay.is_planning}><Cart/></div>
   <button class="primary" aria-busy={replay.start.running} on.click={replay.start()}>
     <Icon name={icons.wind}/>
@@ -37,4 +51,11 @@ view Diary() {
       "Change the fences"
     </button>
   </header>
+  <div role="status" class="ending">
+    if replay.is_over and replay.year is some(year) {
+      <Verdict is_camp_buried={year.is_camp_buried} score={findings.score(year)}/>
+    }
+  </div>
+  <CampGauge/>
+  <Rooms/>
 }
