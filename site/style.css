@@ -72,7 +72,7 @@ h2 { margin: 0; font-size: 1.35rem; font-weight: 500 }
 
 /* Planning */
 
-.toolbar { display: flex; align-items: center; gap: 0.25rem; min-height: 2.5rem }
+.toolbar { display: flex; flex-wrap: wrap; align-items: center; justify-content: space-between; gap: 0.25rem; min-height: 2.5rem }
 .toolbar p { flex: 1; margin: 0; color: var(--muted-foreground); font-size: 0.9rem }
 
 .fencing { position: absolute; inset: 0; cursor: crosshair; touch-action: none; outline-offset: -3px }
@@ -163,3 +163,24 @@ h3 { margin: 0; font-size: 1.05rem; font-weight: 500 }
 .stars, .stars span { display: inline-flex; color: var(--muted-foreground) }
 .stars .earned { color: var(--gold) }
 .stars .earned svg { fill: currentColor }
+
+/* The plan and the sand map */
+
+.stage [role="tabpanel"] { margin: 0; padding: 0 }
+
+.legend { display: flex; flex-wrap: wrap; gap: 0.2rem 1rem; margin: 0; padding: 0; color: var(--muted-foreground); list-style: none }
+.legend li { display: flex; align-items: center; gap: 0.4rem; margin: 0 }
+.legend li::before { content: ""; width: 0.8em; height: 0.8em; outline: 1px solid #fff6; background: var(--swatch) }
+.legend .wall { --swatch: #33241a }
+.legend .street { --swatch: #cdbb98 }
+.legend .glimpsed { --swatch: #e0a97e }
+.legend .found { --swatch: #7dbdb0 }
+
+.finds { gap: 0.55rem }
+.finds p { grid-column: 2 / -1; color: var(--muted-foreground); font-family: var(--font-heading); font-style: italic }
+
+/* Beside the map, a long list scrolls, so that the map stays in view. */
+@media (min-width: 56.01rem) {
+  .notebook:has(.finds) { contain: size }
+  .finds { overflow-y: auto }
+}

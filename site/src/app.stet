@@ -1,7 +1,8 @@
 // Let the Wind Dig, a game of uncovering a buried city with nothing but fences.
+import widgets/tabs
 import widgets/toasts
 import widgets/tooltips
-import ./replay
+import ./replay { Lens }
 import ./views/cart { PlanTools }
 import ./views/map { DesertMap }
 import ./views/notebook { Notebook }
@@ -11,16 +12,27 @@ view Page() {
   <div class="app dark">
     <header class="masthead"><h1>"Let the Wind Dig"</h1></header>
     <main>
-      <div class="stage">
-        <div class="toolbar" inert={replay.start.running}>
-          if replay.year is none { <PlanTools/> } else { <Transport/> }
-        </div>
-        <DesertMap/>
-        <Timeline/>
-      </div>
+      <Stage/>
       <Notebook/>
     </main>
     <toasts.ToastList/>
     <tooltips.Tooltips/>
+  </div>
+}
+
+view Stage() {
+  <div class="stage">
+    <div class="toolbar" inert={replay.start.running}>
+      if replay.year is none {
+        <PlanTools/>
+      } else {
+        <Transport/>
+        <tabs.Tabs id="lenses" aria-label="Views of the year" items={Lens.all} selected={replay.lens} on.select={replay.look_through(value)}>
+          view label(lens) { {lens.title} }
+        </tabs.Tabs>
+      }
+    </div>
+    if replay.year is none { <DesertMap/> } else { <tabs.Panel id="lenses"><DesertMap/></tabs.Panel> }
+    <Timeline/>
   </div>
 }

@@ -27,3 +27,8 @@ pub fn stars(dig: Dig, score: Size) -> Size { dig.targets.count(target => score 
 pub fn next_target(dig: Dig, score: Size) -> Size? {
   dig.targets.first_where(target => target > score)
 }
+
+// It's rounded down, so that 100 means every cell.
+pub fn percent_glimpsed(dig: Dig, year: Year, day: Size) -> Size {
+  100 * dig.city.cells().count(cell => year.is_glimpsed(cell, day)) / dig.city.size()
+}

@@ -14,11 +14,18 @@ pub table Pace | title: Str | days_a_second: F64 {
   fast         | "Fast"     | 60.0
 }
 
+// The ways of looking at the year.
+pub table Lens | title: Str {
+  time_lapse | "Time-lapse"
+  plan | "Plan of the city"
+}
+
 // There's no year while the player is planning.
 pub var year: Year? = none
 pub var day: Size = 0
 pub var is_playing = false
 pub var pace = Pace.steady
+pub var lens = Lens.time_lapse
 var season_in_planning = Season.spring
 
 pub live is_planning = @year is none and not start.running
@@ -59,6 +66,7 @@ pub action start() {
 pub fn back_to_planning() {
   start.stop()
   @year = none
+  @lens = :time_lapse
   @day = 0
   @is_playing = false
 }
@@ -74,6 +82,8 @@ pub fn play_or_pause() {
 }
 
 pub fn set_pace(chosen: Pace) { @pace = chosen }
+
+pub fn look_through(chosen: Lens) { @lens = chosen }
 
 pub fn show_season(chosen: Season) {
   if @year is none { @season_in_planning = chosen } else { seek(chosen.first_day()) }

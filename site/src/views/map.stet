@@ -7,6 +7,7 @@ import ../paint/field { picture_height, picture_width }
 import ../paint/marks
 import ../paint/pen { fresh_pen }
 import ../paint/ruins
+import ../paint/site_plan
 import ../planning
 import ../replay
 import ./fencing { Fencing }
@@ -23,7 +24,7 @@ var texture = dunes.Texture()
 pub view DesertMap() {
   <div class="map">
     <Ground/>
-    <Dunes/>
+    if replay.lens == :plan { <SitePlan/> } else { <Dunes/> }
     <Marks/>
     <Labels/>
     if replay.is_planning { <Fencing/> }
@@ -52,6 +53,18 @@ view Dunes() {
   }
 
   <canvas id="dunes" width={picture_width} height={picture_height} aria-hidden="true"></canvas>
+}
+
+view SitePlan() {
+  task paint {
+    restart on replay.day
+
+    await next_draw()
+    pen = fresh_pen(document.element("canvas#site-plan")) else return
+    if replay.year is some(year) { site_plan.paint(pen, expedition.dig, year, replay.day) }
+  }
+
+  <canvas id="site-plan" width="1920" height="1200" aria-hidden="true"></canvas>
 }
 
 view Marks() {

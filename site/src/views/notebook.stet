@@ -6,6 +6,7 @@ import ../replay
 import ../year { burial_depth }
 import ./cart { Cart }
 import ./diary { CampGauge, Rooms, Verdict }
+import ./finds { Finds }
 import ./timeline { describe }
 
 pub view Notebook() {
@@ -56,6 +57,11 @@ view Diary() {
       <Verdict is_camp_buried={year.is_camp_buried} score={findings.score(year)}/>
     }
   </div>
-  <CampGauge/>
-  <Rooms/>
+  match replay.lens {
+    :time_lapse => {
+      <CampGauge/>
+      <Rooms/>
+    }
+    :plan => <Finds/>
+  }
 }
