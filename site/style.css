@@ -184,3 +184,16 @@ h3 { margin: 0; font-size: 1.05rem; font-weight: 500 }
   .notebook:has(.finds) { contain: size }
   .finds { overflow-y: auto }
 }
+
+.map.faded :is(#ground, #dunes) { filter: saturate(0.2) contrast(0.55) brightness(1.42) }
+
+.ledger { display: grid; gap: 0.25rem; margin: 0 }
+.ledger div { display: flex; align-items: center; gap: 0.5rem }
+.ledger dt { flex: 1; color: inherit; font: inherit }
+.ledger dd { margin: 0; font-variant-numeric: tabular-nums }
+.ledger .total { padding-top: 0.25rem; border-top: 1px solid var(--border); font-weight: 600 }
+
+.whereabouts div::before { content: ""; width: 0.8em; height: 0.8em; border-radius: 50%; outline: 1px solid #fff6; background: var(--swatch) }
+.whereabouts .on-city { --swatch: #c98a1b }
+.whereabouts .in-camp { --swatch: #d6402b }
+.whereabouts .in-desert { --swatch: #2a64b8 }

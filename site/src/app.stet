@@ -27,12 +27,22 @@ view Stage() {
         <PlanTools/>
       } else {
         <Transport/>
-        <tabs.Tabs id="lenses" aria-label="Views of the year" items={Lens.all} selected={replay.lens} on.select={replay.look_through(value)}>
+        <tabs.Tabs
+          id="lenses"
+          aria-label="Views of the year"
+          items={Lens.all}
+          selected={replay.lens}
+          on.select={replay.look_through(value)}
+        >
           view label(lens) { {lens.title} }
         </tabs.Tabs>
       }
     </div>
-    if replay.year is none { <DesertMap/> } else { <tabs.Panel id="lenses"><DesertMap/></tabs.Panel> }
+    if replay.year is none {
+      <DesertMap/>
+    } else {
+      <tabs.Panel id="lenses"><DesertMap/></tabs.Panel>
+    }
     <Timeline/>
   </div>
 }

@@ -16,8 +16,9 @@ pub table Pace | title: Str | days_a_second: F64 {
 
 // The ways of looking at the year.
 pub table Lens | title: Str {
-  time_lapse | "Time-lapse"
-  plan | "Plan of the city"
+  time_lapse   | "Time-lapse"
+  plan         | "Plan of the city"
+  sand_map     | "Where the sand went"
 }
 
 // There's no year while the player is planning.

@@ -37,6 +37,11 @@ fn wash(pen: Pen, cells: [Cell], glimpsed: [Bool], color: Str) {
 // The lines are ten meters apart.
 fn paint_graticule(pen: Pen) {
   faint = "rgb(51 36 26 / 0.13)"
-  for x in 10..columns by 10 { stroke_line(pen, (F64(x), 0.0), (F64(x), F64(rows)), 0.06, faint) }
-  for y in 10..rows by 10 { stroke_line(pen, (0.0, F64(y)), (F64(columns), F64(y)), 0.06, faint) }
+  for x in 10..columns by 10 {
+    stroke_line(pen, (F64(x), 0.0), (F64(x), F64(rows)), 0.06, faint)
+  }
+
+  for y in 10..rows by 10 {
+    stroke_line(pen, (0.0, F64(y)), (F64(columns), F64(y)), 0.06, faint)
+  }
 }

@@ -7,6 +7,7 @@ import ../paint/field { picture_height, picture_width }
 import ../paint/marks
 import ../paint/pen { fresh_pen }
 import ../paint/ruins
+import ../paint/sand_map
 import ../paint/site_plan
 import ../planning
 import ../replay
@@ -22,10 +23,11 @@ const days_in_the_news = 20
 var texture = dunes.Texture()
 
 pub view DesertMap() {
-  <div class="map">
+  <div class="map" class.faded={replay.lens == :sand_map}>
     <Ground/>
     if replay.lens == :plan { <SitePlan/> } else { <Dunes/> }
     <Marks/>
+    if replay.lens == :sand_map { <SandMap/> }
     <Labels/>
     if replay.is_planning { <Fencing/> }
   </div>
@@ -65,6 +67,18 @@ view SitePlan() {
   }
 
   <canvas id="site-plan" width="1920" height="1200" aria-hidden="true"></canvas>
+}
+
+view SandMap() {
+  task paint {
+    restart on replay.day
+
+    await next_draw()
+    pen = fresh_pen(document.element("canvas#sand-map")) else return
+    sand_map.paint(pen, expedition.dig, replay.evening().city_sand)
+  }
+
+  <canvas id="sand-map" width="1920" height="1200" aria-hidden="true"></canvas>
 }
 
 view Marks() {

@@ -7,6 +7,7 @@ import ../year { burial_depth }
 import ./cart { Cart }
 import ./diary { CampGauge, Rooms, Verdict }
 import ./finds { Finds }
+import ./ledger { Ledger }
 import ./timeline { describe }
 
 pub view Notebook() {
@@ -63,5 +64,6 @@ view Diary() {
       <Rooms/>
     }
     :plan => <Finds/>
+    :sand_map => <Ledger/>
   }
 }

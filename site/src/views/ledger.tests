@@ -1,0 +1,42 @@
+import test_tabs { BrowserTab, css, open_tab }
+import ../digs/inn { inn }
+import ../grid { Spot, cell_count }
+import ../helpers { color_of, run_to }
+import ../year { Year }
+
+with test_tabs
+
+fn figures(tab: BrowserTab, list: Str) -> List<Int> {
+  tab.texts(css("{list} dd"))
+    .map(text => text.replace(",", "").to_int() else panic("it's a number"))
+}
+
+test "the ledger balances, and the dots are where the city's sand is" {
+  set_time_limit(120s)
+  tab = open_tab("/")
+  tab.click("Ask the foreman")
+  run_to(tab, 0)
+  tab.click("Where the sand went")
+  depths = inn.first_depths()
+  all_sand = depths.sum(depth => Int(depth))
+  city_sand = inn.city.cells().sum(cell => Int(depths[cell]))
+  expect figures(tab, ".balance") == [all_sand, 0, 0, all_sand]
+  expect figures(tab, ".whereabouts") == [city_sand, 0, 0, 0]
+
+  tab.type("Day", "300")
+  desert = Year.run(inn, inn.foremans_fences).evenings[300]
+  counted = desert.depths().sum(depth => Int(depth))
+  blown_in = desert.other_sand.blown_in
+  expect figures(tab, ".balance") == [all_sand, blown_in, all_sand + blown_in - counted, counted]
+
+  traced = desert.city_sand.depths
+  on_map = traced.sum(slabs => Int(slabs))
+  on_city = inn.city.cells().sum(cell => Int(traced[cell]))
+  in_camp = inn.camp.cells().sum(cell => Int(traced[cell]))
+  expect figures(tab, ".whereabouts")
+    == [on_city, in_camp, on_map - on_city - in_camp, city_sand - on_map]
+
+  heap = Spot.of_cell(traced.find_last_where(slabs => slabs >= 2) else panic("some has gathered"))
+  expect color_of(tab, "#sand-map", heap.x, heap.y).b == 0xb8
+  expect color_of(tab, "#sand-map", 5, 5).a == 0
+}
