@@ -29,6 +29,14 @@
   padding-block: 0.7rem;
 }
 
+.masthead nav { display: flex; flex: 1; gap: 0.25rem }
+.masthead nav .stars { font-size: 0.7rem }
+
+@media (max-width: 46rem) {
+  .masthead nav { order: 1; flex-basis: 100% }
+  .masthead nav button { flex: auto; flex-direction: column; gap: 0.2rem; height: auto; padding: 0.35rem; font-size: 0.78rem }
+}
+
 h1 { margin: 0; color: var(--gold); font-size: 1.6rem; font-style: italic; font-weight: 500 }
 h2 { margin: 0; font-size: 1.35rem; font-weight: 500 }
 

@@ -5,12 +5,13 @@ import widgets/tooltips
 import ./replay { Lens }
 import ./views/cart { PlanTools }
 import ./views/map { DesertMap }
+import ./views/masthead { Masthead }
 import ./views/notebook { Notebook }
 import ./views/timeline { Timeline, Transport }
 
 view Page() {
   <div class="app dark">
-    <header class="masthead"><h1>"Let the Wind Dig"</h1></header>
+    <Masthead/>
     <main>
       <Stage/>
       <Notebook/>

@@ -1,6 +1,29 @@
-// The dig that's open.
+// The dig that's open, and the player's records for all of them.
+import storage
 import ./desert { Desert }
-import ./digs/inn { inn }
+import ./dig { Dig }
+import ./digs/all { digs }
+import ./fence { Fence }
+import ./records { Record, Records }
 
-pub var dig = inn
+live saved = storage.slot("expedition", Records {})
+
+pub var dig = digs.first_where(it => it.id == @saved.value.last_opened) else digs[0]
 pub live first_desert = Desert(@dig.first_depths(), @dig.city)
+
+pub fn record_for(id: Str) -> Record { @saved.value.for_dig(id) }
+
+pub fn open(chosen: Dig) {
+  @dig = chosen
+  @saved.change(it => it.last_opened = chosen.id)
+}
+
+pub fn save_fences(fences: [Fence]) {
+  id = @dig.id
+  @saved.change(it => it.digs.get_or_insert(id, Record {}).fences = fences)
+}
+
+pub fn save_score(score: Size, fences: [Fence]) {
+  id = @dig.id
+  @saved.change(it => it.digs.get_or_insert(id, Record {}).enter(score, fences))
+}

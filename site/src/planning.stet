@@ -1,19 +1,31 @@
 // The player's plan for the dig that's open, and the fence that's in their hand.
 import extra/undo
 import widgets/toasts
-import ./digs/inn { inn }
 import ./draft { Draft }
+import ./expedition
 import ./fence { Fence }
 import ./grid { Spot }
 import ./plan { Plan, Refusal, shortest_fence }
 
-pub var plan = Plan(inn.cartload, inn.camp)
+pub var plan = saved_plan()
 pub var draft: Draft? = none
 pub var history = undo.History<Plan>.new()
 
 // These count the fence in hand too.
 pub live fences = if @draft is some(draft) { draft.among(@plan) } else { @plan.fences }
 pub live reed_left = @plan.cartload - @fences.sum(fence => fence.length())
+
+fn saved_plan() -> Plan {
+  dig = expedition.dig
+  Plan(dig.cartload, dig.camp, fences: expedition.record_for(dig.id).fences)
+}
+
+// Takes up the plan for the dig that has just been opened.
+pub fn load() {
+  @draft = none
+  @history.clear()
+  @plan = saved_plan()
+}
 
 pub fn pick_up(spot: Spot) { @draft = Draft(@plan, spot) }
 
@@ -49,19 +61,22 @@ pub fn remove(index: Size) {
   replace_fences(rest)
 }
 
-// Every change of plan empties the hand, since a draft refers to the plan that it came from.
 pub fn replace_fences(chosen: [Fence]) {
-  @draft = none
   next = Plan(@plan.cartload, @plan.camp, fences: chosen)
   @history.change(edit @plan, it => it = next)
+  finish_change()
 }
 
 pub fn undo_change() {
-  @draft = none
-  @history.undo(edit @plan)
+  if @history.undo(edit @plan) { finish_change() }
 }
 
 pub fn redo_change() {
+  if @history.redo(edit @plan) { finish_change() }
+}
+
+// A change of plan empties the hand, since a draft refers to the plan that it came from.
+fn finish_change() {
   @draft = none
-  @history.redo(edit @plan)
+  expedition.save_fences(@plan.fences)
 }

@@ -3,7 +3,7 @@ import worker
 import widgets/toasts
 import ./desert { Desert }
 import ./expedition
-import ./findings { Progress, progress_of }
+import ./findings { Progress, progress_of, score }
 import ./planning
 import ./weather { Season, season_of }
 import ./year { Year }
@@ -106,4 +106,11 @@ task play {
   }
 
   @is_playing = false
+}
+
+// The score waits for the end, so that the stars don't give away how the year turns out.
+task keep_score {
+  run while @is_over
+
+  if @year is some(year) { expedition.save_score(score(year), planning.plan.fences) }
 }

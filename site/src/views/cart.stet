@@ -60,4 +60,17 @@ pub view Cart() {
       </li>
     }
   </ul>
+
+  record = expedition.record_for(expedition.dig.id)
+
+  if record.best_score > 0 {
+    <p class="muted">
+      "Your best here is {record.best_score.with_noun("room", "rooms")}. "
+      if record.best_fences != planning.plan.fences {
+        <button class="link" on.click={planning.replace_fences(record.best_fences)}>
+          "Put those fences back"
+        </button>
+      }
+    </p>
+  }
 }

@@ -1,0 +1,33 @@
+// The page's title, and the choice of dig.
+import ../dig { Dig }
+import ../digs/all { digs }
+import ../expedition
+import ../findings { stars }
+import ../planning
+import ../replay
+import ./diary { Stars }
+
+pub view Masthead() {
+  <header class="masthead">
+    <h1>"Let the Wind Dig"</h1>
+    <nav aria-label="Digs">
+      for dig in digs key dig.id {
+        <button
+          class="ghost small"
+          aria-pressed={dig.id == expedition.dig.id}
+          on.click={travel_to(dig)}
+        >
+          <span>{dig.title}</span>
+          <Stars count={stars(dig, expedition.record_for(dig.id).best_score)}/>
+        </button>
+      }
+    </nav>
+  </header>
+}
+
+fn travel_to(dig: Dig) {
+  if dig.id == expedition.dig.id { return }
+  replay.back_to_planning()
+  expedition.open(dig)
+  planning.load()
+}
