@@ -78,6 +78,26 @@ h2 { margin: 0; font-size: 1.35rem; font-weight: 500 }
   pointer-events: none;
 }
 
+.scale { position: absolute; right: 1.5cqw; bottom: 1.2cqw; display: flex; gap: 1.5cqw; font: 600 max(0.5rem, 1.3cqw) var(--font-heading) }
+.scale span { width: calc(100cqw * 10 / 96); border-bottom: 2px solid; text-align: center }
+
+/* A square that covers the map whichever way it's turned. */
+.breeze { position: absolute; top: 50%; left: 50%; width: 120cqw; height: 120cqw; translate: -50% -50% }
+
+.breeze i {
+  position: absolute;
+  height: 1.5px;
+  border-radius: 1px;
+  background: linear-gradient(to right, transparent, rgb(255 248 225 / 0.85));
+  animation: blow linear infinite;
+}
+
+@keyframes blow { to { translate: 120cqw 0 } }
+
+@media (prefers-reduced-motion: reduce) {
+  .breeze i { animation-play-state: paused }
+}
+
 /* Planning */
 
 .toolbar { display: flex; flex-wrap: wrap; align-items: center; justify-content: space-between; gap: 0.25rem; min-height: 2.5rem }
@@ -179,6 +199,8 @@ h3 { margin: 0; font-size: 1.05rem; font-weight: 500 }
 .legend { display: flex; flex-wrap: wrap; gap: 0.2rem 1rem; margin: 0; padding: 0; color: var(--muted-foreground); list-style: none }
 .legend li { display: flex; align-items: center; gap: 0.4rem; margin: 0 }
 .legend li::before { content: ""; width: 0.8em; height: 0.8em; outline: 1px solid #fff6; background: var(--swatch) }
+.legend .unseen { --swatch: #fbf5e6 }
+.legend .ground { --swatch: #e7d8b5 }
 .legend .wall { --swatch: #33241a }
 .legend .street { --swatch: #cdbb98 }
 .legend .glimpsed { --swatch: #e0a97e }

@@ -80,3 +80,12 @@ test "Undo and Redo step through the changes, including Clear" {
   tab.click("Redo")
   expect fence_list(tab) == ["16 m", "4 m"]
 }
+
+test "a fence's lee is shown for the season that's picked" {
+  tab = open_tab("/")
+  drag(tab, 10, 10, 20, 20)
+  expect color_of(tab, "#marks", 24, 18).a > 0 and color_of(tab, "#marks", 12, 18).a == 0
+  tab.click("Autumn: Strong north wind")
+  expect color_of(tab, "#marks", 24, 18).a == 0 and color_of(tab, "#marks", 12, 18).a > 0
+  expect tab.attribute(css(".breeze"), "style") is some(style) and style.contains("90deg")
+}

@@ -33,6 +33,7 @@ pub live is_planning = @year is none and not start.running
 pub live last_day = @year?.last_day() else 0
 pub live is_over = @year is not none and @day == @last_day
 pub live season = if @year is none { @season_in_planning } else { season_of(@day) }
+pub live prevailing_wind = expedition.dig.climate.prevailing(@season)
 pub live rooms_found = @year?.rooms_found(@day) else 0
 
 pub live progress = List.filled_by(expedition.dig.rooms.size, room => {

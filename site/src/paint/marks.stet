@@ -2,7 +2,7 @@
 import browser
 import ../desert { Desert }
 import ../fence { Fence, fence_height }
-import ../grid { Area }
+import ../grid { Area, Cell, Spot }
 import ../year { burial_depth, slabs_on }
 import ./pen { Pen, fill_disc, fill_polygon, stroke_line }
 
@@ -23,6 +23,13 @@ pub fn paint_survey(pen: Pen, floors: [Area], color: Str) {
   }
 
   pen.set_line_dash([])
+}
+
+pub fn paint_lee(pen: Pen, cells: [Cell]) {
+  for cell in cells {
+    (x, y) = Spot.of_cell(cell).middle()
+    fill_disc(pen, x, y, 0.2, "rgb(110 45 25 / 0.5)")
+  }
 }
 
 // Each stake casts a shadow as long as the part of it that's above the sand, and a buried one

@@ -5,7 +5,7 @@ import ../grid { Area, Cell, cell_count, column_of, columns, row_of, rows }
 import ../year { Year }
 import ./pen { Pen, fill_area, stroke_line }
 
-const paper = "#f4ead2"
+const paper = "#fbf5e6"
 const open_ground = "#e7d8b5"
 const street = "#cdbb98"
 const glimpsed_floor = "#e0a97e"

@@ -38,14 +38,6 @@ pub view Cart() {
     <b class="reed-left">"{planning.reed_left} of {planning.plan.cartload} m"</b>
     <progress max={planning.plan.cartload} value={planning.reed_left}></progress>
   </label>
-  if planning.plan.fences.is_empty() {
-    <p class="muted">
-      "A fence heaps up a dune for about twelve meters downwind. Beyond that, the wind comes empty-handed, and digs. "
-      <button class="link" on.click={planning.replace_fences(expedition.dig.foremans_fences)}>
-        "Ask the foreman"
-      </button>
-    </p>
-  }
   <ul class="fences" tabindex="-1" aria-label="Your fences">
     for i, fence in planning.plan.fences key i {
       <li>
@@ -60,6 +52,23 @@ pub view Cart() {
       </li>
     }
   </ul>
+
+  <Advice/>
+}
+
+view Advice() {
+  if planning.plan.fences.is_empty() {
+    <p class="muted">
+      "A fence heaps up a dune for about twelve meters downwind. Beyond that, the wind comes empty-handed, and digs. "
+      <button class="link" on.click={planning.replace_fences(expedition.dig.foremans_fences)}>
+        "Ask the foreman"
+      </button>
+    </p>
+  } else {
+    <p class="muted">
+      "Sand will gather on the dotted ground, and the digging starts beyond it. Pick a season under the map to try its wind."
+    </p>
+  }
 
   record = expedition.record_for(expedition.dig.id)
 

@@ -12,6 +12,8 @@ pub view Finds() {
 
   <h3>"{@percent}% of the city glimpsed"</h3>
   <ul class="legend">
+    <li class="unseen">"Never bare"</li>
+    <li class="ground">"Open ground"</li>
     <li class="wall">"Wall"</li>
     <li class="street">"Street"</li>
     <li class="glimpsed">"Floor glimpsed"</li>

@@ -5,7 +5,7 @@ import ../year { Year }
 
 with test_tabs
 
-const blank_paper = TestColor { r: 0xf4, g: 0xea, b: 0xd2, a: 255 }
+const blank_paper = TestColor { r: 0xfb, g: 0xf5, b: 0xe6, a: 255 }
 const wall = TestColor { r: 0x33, g: 0x24, b: 0x1a, a: 255 }
 const glimpsed_floor = TestColor { r: 0xe0, g: 0xa9, b: 0x7e, a: 255 }
 const discovered_floor = TestColor { r: 0x7d, g: 0xbd, b: 0xb0, a: 255 }

@@ -1,0 +1,97 @@
+// The map is a stack of canvases, so that each is repainted only when what it shows has changed.
+import browser
+import ../expedition
+import ../fence { tops_of }
+import ../paint/dunes
+import ../paint/field { picture_height, picture_width }
+import ../paint/marks
+import ../paint/pen { Pen, fresh_pen }
+import ../paint/ruins
+import ../paint/sand_map
+import ../paint/site_plan
+import ../planning
+import ../replay
+import ../shelter { Terrain, lee_of_fences }
+
+// The relief is averaged with this many earlier days.
+const steadying_days = 3
+
+var texture = dunes.Texture()
+
+pub view Ground() {
+  task paint {
+    restart on expedition.dig.id
+
+    await next_draw()
+    ruins.paint(fresh_pen(document.element("canvas#ground")) else return, expedition.dig)
+  }
+
+  <canvas id="ground" width="1920" height="1200" aria-hidden="true"></canvas>
+}
+
+pub view Dunes() {
+  task paint {
+    restart on expedition.dig.id, replay.day
+
+    await next_draw()
+    pen = fresh_pen(document.element("canvas#dunes")) else return
+    pixels = dunes.picture(replay.evenings(steadying_days), @texture)
+    pen.put_image_data(ImageData(Uint8ClampedArray(pixels), picture_width, picture_height), 0, 0)
+  }
+
+  <canvas id="dunes" width={picture_width} height={picture_height} aria-hidden="true"></canvas>
+}
+
+pub view SitePlan() {
+  task paint {
+    restart on replay.day
+
+    await next_draw()
+    pen = fresh_pen(document.element("canvas#site-plan")) else return
+    if replay.year is some(year) { site_plan.paint(pen, expedition.dig, year, replay.day) }
+  }
+
+  <canvas id="site-plan" width="1920" height="1200" aria-hidden="true"></canvas>
+}
+
+pub view SandMap() {
+  task paint {
+    restart on replay.day
+
+    await next_draw()
+    pen = fresh_pen(document.element("canvas#sand-map")) else return
+    sand_map.paint(pen, expedition.dig, replay.evening().city_sand)
+  }
+
+  <canvas id="sand-map" width="1920" height="1200" aria-hidden="true"></canvas>
+}
+
+pub view Marks() {
+  task paint {
+    restart on expedition.dig.id, planning.fences, replay.day, replay.season, replay.is_planning
+
+    await next_draw()
+    pen = fresh_pen(document.element("canvas#marks")) else return
+    survey_color = if replay.year is none { "rgb(70 35 20 / 0.85)" } else { "rgb(70 35 20 / 0.3)" }
+    marks.paint_survey(pen, expedition.dig.rooms.map(room => room.floor), survey_color)
+    marks.paint_camp(pen, expedition.dig.camp, replay.evening())
+    paint_fences(pen)
+  }
+
+  <canvas id="marks" width="1920" height="1200" aria-hidden="true"></canvas>
+}
+
+fn paint_fences(pen: Pen) {
+  depths = expedition.first_desert.depths()
+  terrain = Terrain { fence_tops: tops_of(planning.fences, depths), depths }
+  if replay.is_planning {
+    marks.paint_lee(pen, lee_of_fences(terrain, replay.prevailing_wind.heading))
+  }
+
+  desert = replay.evening()
+  for fence in planning.fences {
+    color = if fence.crosses(expedition.dig.camp) { "#c22f22" } else { "#3d2a14" }
+    marks.paint_fence(pen, fence, terrain.fence_tops, desert, color)
+    if replay.is_planning { marks.paint_handles(pen, fence, color) }
+  }
+}
