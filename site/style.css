@@ -25,6 +25,7 @@
   display: flex;
   flex-wrap: wrap;
   align-items: center;
+  justify-content: space-between;
   gap: 0.5rem 1.5rem;
   padding-block: 0.7rem;
 }
@@ -108,6 +109,8 @@ h2 { margin: 0; font-size: 1.35rem; font-weight: 500 }
 
 .fence-length { padding: 0.2em 0.45em; border-radius: 1em; background: #3d2a14; color: #fffaf0 }
 
+.invitation { padding: 0.6em 0.9em; border-radius: 0.6em; background: rgb(64 35 15 / 0.85); color: #fffaf0; font-size: max(0.6rem, 1.7cqw); font-style: italic; line-height: 1.25; text-align: center }
+
 .cursor { display: none; width: 2cqw; height: 2cqw; border: 2px solid #fff; border-radius: 50%; box-shadow: 0 0 0 2px var(--ink) }
 .fencing:focus-visible .cursor { display: block }
 
@@ -142,6 +145,7 @@ h2 { margin: 0; font-size: 1.35rem; font-weight: 500 }
 .vane { display: inline-flex; color: var(--gold); font-size: 1.4rem }
 
 .transport { display: flex; gap: 0.35rem }
+.transport .play { min-width: 6.2rem }
 .transport select { width: auto }
 
 .date { display: flex; align-items: start; justify-content: space-between; gap: 0.5rem }
@@ -227,3 +231,10 @@ h3 { margin: 0; font-size: 1.05rem; font-weight: 500 }
 .whereabouts .on-city { --swatch: #c98a1b }
 .whereabouts .in-camp { --swatch: #d6402b }
 .whereabouts .in-desert { --swatch: #2a64b8 }
+
+/* The guide */
+
+.guide { width: 40rem; font-size: 0.92rem }
+.guide header { display: flex; flex-direction: row; align-items: center; justify-content: space-between; gap: 1rem }
+.guide > svg { width: 100%; height: auto }
+.guide .shortcuts { display: grid; grid-template-columns: repeat(auto-fit, minmax(14rem, 1fr)); gap: 0 2rem }

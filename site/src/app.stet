@@ -2,20 +2,23 @@
 import widgets/tabs
 import widgets/toasts
 import widgets/tooltips
+import ./commands
 import ./replay { Lens }
 import ./views/cart { PlanTools }
+import ./views/guide { Guide }
 import ./views/map { DesertMap }
 import ./views/masthead { Masthead }
 import ./views/notebook { Notebook }
 import ./views/timeline { Timeline, Transport }
 
 view Page() {
-  <div class="app dark">
+  <div class="app dark" on.keydown={commands.press(event)}>
     <Masthead/>
     <main>
       <Stage/>
       <Notebook/>
     </main>
+    if commands.is_guide_open { <Guide/> }
     <toasts.ToastList/>
     <tooltips.Tooltips/>
   </div>

@@ -1,5 +1,5 @@
 import test_tabs { css, open_tab }
-import ./helpers { color_of }
+import ./helpers { color_of, run_to }
 
 with test_tabs
 
@@ -11,4 +11,25 @@ test "the page opens on a city that's all under sand" {
   // The well house has a turquoise floor.
   floor = color_of(tab, "#ground", 47, 29)
   expect floor.b > 2 * floor.r and color_of(tab, "#dunes", 47, 29).a == 255
+}
+
+test "planning and every view of the year fit a phone" {
+  set_time_limit(120s)
+  tab = open_tab("/")
+  tab.resize(360, 740)
+  expect not tab.overflows_horizontally(css("html"))
+  run_to(tab, 360)
+  for lens in ["Plan of the city", "Where the sand went", "Time-lapse"] {
+    tab.click(lens)
+    expect not tab.overflows_horizontally(css("html"))
+  }
+}
+
+test "random clicks and keys break nothing" {
+  set_time_limit(240s)
+  tab = open_tab("/")
+  tab.set_frame_rate(2)
+  tab.click("Ask the foreman")
+  tab.run_random_steps(40)
+  expect tab.count(css(".map")) == 1
 }

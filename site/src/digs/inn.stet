@@ -6,7 +6,7 @@ import ../weather { Climate, Wind }
 pub const inn = Dig {
   id: "inn",
   title: "The Last Inn",
-  brief: "A caravan inn on a dead road. The wind is westerly until autumn. Then it blows from the north, and any dune that you've raised starts walking south.",
+  brief: "An inn lies under this sand, and you have no shovels, only a survey and a cart of reed fences. The wind is westerly until autumn. Then it blows from the north, and any dune that you've raised starts walking south.",
   climate: Climate {
     winds: [
       Wind { heading: :east, strength: 56 },

@@ -1,5 +1,6 @@
 // The layer of the map on which fences are placed, by pointer or by keyboard.
 import ../draft { fence_near }
+import ../expedition
 import ../grid { Spot, columns, rows }
 import ../planning
 import ./pin { Pin }
@@ -8,7 +9,7 @@ import ./pin { Pin }
 const long_stride = 5
 
 pub view Fencing() {
-  var cursor = Spot { x: 20, y: 20 }
+  var cursor = Spot { x: 20, y: 10 }
 
   // Only the pointer that picked up a fence can move it, so that a second finger does nothing.
   var holder: Int? = none
@@ -81,6 +82,11 @@ pub view Fencing() {
         class="fence-length"
       >
         "{fence.length()} m"
+      </Pin>
+    }
+    if planning.fences.is_empty() {
+      <Pin at={expedition.dig.foremans_fences[0].point_at(0.5)} class="invitation">
+        "Drag a fence" <br/> "across the wind"
       </Pin>
     }
     <Pin at={@cursor.middle()} class="cursor" aria-live="polite">

@@ -1,4 +1,6 @@
 // The page's title, and the choice of dig.
+import icons { Icon }
+import ../commands
 import ../dig { Dig }
 import ../digs/all { digs }
 import ../expedition
@@ -22,6 +24,9 @@ pub view Masthead() {
         </button>
       }
     </nav>
+    <button class="ghost small" on.click={commands.show_guide(true)}>
+      <Icon name={icons.book_open}/>"How to play"
+    </button>
   </header>
 }
 

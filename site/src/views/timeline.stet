@@ -52,14 +52,8 @@ pub view Transport() {
   }
 
   <div class="transport">
-    <button
-      class="icon"
-      aria-label={label}
-      data-tip={label}
-      autofocus
-      on.click={replay.play_or_pause()}
-    >
-      <Icon name={icon}/>
+    <button class="play" autofocus on.click={replay.play_or_pause()}>
+      <Icon name={icon}/>{label}
     </button>
     <button
       class="icon"

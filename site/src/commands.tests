@@ -1,0 +1,34 @@
+import test_tabs { css, open_tab, role, wait }
+import ./helpers { drag }
+
+with test_tabs
+
+test "the guide opens by its button or its key, and closes" {
+  tab = open_tab("/")
+  tab.click("How to play")
+  expect tab.is_visible("How to dig with no shovel")
+  tab.click("Close")
+  expect not tab.is_visible("How to dig with no shovel")
+  tab.press("?")
+  expect tab.count(role(:dialog)) == 1
+  tab.press("escape")
+  expect tab.count(role(:dialog)) == 0
+}
+
+test "each key that the guide lists does its job, and none changes the fences once the year is on" {
+  set_time_limit(120s)
+  tab = open_tab("/")
+  drag(tab, 10, 10, 10, 15)
+  tab.press("ctrl+z")
+  expect tab.texts(css(".fences li")) == []
+  tab.press("ctrl+shift+z")
+  tab.press("s")
+  tab.press("ctrl+z")
+  wait(20ms)
+  for key in ["p", ",", ".", ".", ".", ",", "ctrl+z"] { tab.press(key) }
+  expect tab.texts(css("h2")) == ["Day 2"]
+  tab.press("p")
+  expect tab.is_visible("Pause")
+  tab.click("Change the fences")
+  expect tab.texts(css(".fences li")) == ["5 m"]
+}
