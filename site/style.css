@@ -15,7 +15,7 @@
 .app {
   --notebook-width: 19.5rem;
   /* The map is as large as it can be while its controls stay on the screen. */
-  --stage-width: max(36rem, (100dvh - 14.5rem) * 1.6);
+  --stage-width: max(44rem, (100dvh - 12.5rem) * 1.6);
   max-width: calc(var(--stage-width) + var(--notebook-width) + 4rem);
   margin-inline: auto;
   padding: 0 1.25rem 1rem;
@@ -54,6 +54,7 @@ h2 { margin: 0; font-size: 1.35rem; font-weight: 500 }
 @media (max-width: 56rem) {
   .app { padding-inline: 0.6rem }
   .app > main { grid-template-columns: minmax(0, 1fr) }
+  #start { position: sticky; bottom: 0.6rem; box-shadow: 0 0 1rem 0.6rem var(--background) }
 }
 
 /* The map */
@@ -176,6 +177,11 @@ h3 { margin: 0; font-size: 1.05rem; font-weight: 500 }
 .rooms .number { background: var(--muted); font-size: 0.8rem }
 .room-number { background: rgb(253 230 180 / 0.55) }
 .rooms .discovered .number, .room-number.discovered { background: #176b66; color: #fff }
+
+/* On a small map, the numbers would hide the floors. */
+@container (width < 34rem) {
+  .in-year .room-number { display: none }
+}
 
 .camp-label { color: #6e150d; font-style: italic }
 

@@ -4,7 +4,8 @@ import ./grid { Spot }
 import ./plan { Plan, Refusal }
 
 // How close to a fence, in cells, a press has to be to pick it up.
-const reach = 1
+pub const pointer_reach = 1
+pub const finger_reach = 3
 
 // The hand holds the fence's `to` end, or else the whole of it, as it lay when it was picked up.
 pub type Grip = end | whole(picked_up: Fence, at: Spot)
@@ -13,8 +14,8 @@ pub type Grip = end | whole(picked_up: Fence, at: Spot)
 pub data Draft { fence: Fence, grip: Grip, replaces: Size? }
 
 // Picks up the end or the middle of a fence at this spot, or else starts a new one.
-pub fn Draft.new(plan: Plan, spot: Spot) -> Draft {
-  index = fence_near(plan, spot)
+pub fn Draft.new(plan: Plan, spot: Spot, reach: Size = pointer_reach) -> Draft {
+  index = fence_near(plan, spot, reach: reach)
     else return Draft { fence: Fence { from: spot, to: spot }, grip: :end, replaces: none }
 
   fence = plan.fences[index]
@@ -28,7 +29,7 @@ pub fn Draft.new(plan: Plan, spot: Spot) -> Draft {
 }
 
 // The last fence in the plan that's within reach of this spot.
-pub fn fence_near(plan: Plan, spot: Spot) -> Size? {
+pub fn fence_near(plan: Plan, spot: Spot, reach: Size = pointer_reach) -> Size? {
   plan.fences.find_last_where(fence => {
     fence.cells().any(cell => steps_between(Spot.of_cell(cell), spot) <= reach)
   })

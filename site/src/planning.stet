@@ -27,7 +27,7 @@ pub fn load() {
   @plan = saved_plan()
 }
 
-pub fn pick_up(spot: Spot) { @draft = Draft(@plan, spot) }
+pub fn pick_up(spot: Spot, reach: Size) { @draft = Draft(@plan, spot, reach: reach) }
 
 pub fn drag_to(spot: Spot) {
   if edit @draft is some(draft) { draft.drag_to(spot, @plan) }

@@ -57,7 +57,7 @@ test "a fence can be planted and removed by keyboard" {
   expect fence_list(tab) == []
 }
 
-test "a finger plants a fence too" {
+test "a finger plants a fence, and picks one up from a little way off" {
   tab = open_blank_tab()
   tab.add_touch_screen()
   tab.visit("/")
@@ -66,6 +66,12 @@ test "a finger plants a fence too" {
   tab.finger_move(css(".map"), to.0, to.1)
   tab.finger_up()
   expect fence_list(tab) == ["12 m"]
+
+  (near_end, farther) = (pixel_of(tab, 13, 23), pixel_of(tab, 10, 30))
+  tab.finger_down(css(".map"), near_end.0, near_end.1)
+  tab.finger_move(css(".map"), farther.0, farther.1)
+  tab.finger_up()
+  expect fence_list(tab) == ["20 m"]
 }
 
 test "Undo and Redo step through the changes, including Clear" {

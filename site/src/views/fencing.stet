@@ -1,5 +1,5 @@
 // The layer of the map on which fences are placed, by pointer or by keyboard.
-import ../draft { fence_near }
+import ../draft { fence_near, finger_reach, pointer_reach }
 import ../expedition
 import ../grid { Spot, columns, rows }
 import ../planning
@@ -23,7 +23,7 @@ pub view Fencing() {
     if event.button != 0 or @holder is not none { return }
     @holder = event.id
     @cursor = spot_under(event)
-    planning.pick_up(@cursor)
+    planning.pick_up(@cursor, if event.touch { finger_reach } else { pointer_reach })
   }
 
   fn follow(event: PointerEvent) {
@@ -45,7 +45,7 @@ pub view Fencing() {
       "ArrowUp" => move_cursor(Spot.nearest(@cursor.x, @cursor.y - stride))
       "ArrowDown" => move_cursor(Spot.nearest(@cursor.x, @cursor.y + stride))
       "Enter" | " " => if planning.draft is none {
-        planning.pick_up(@cursor)
+        planning.pick_up(@cursor, pointer_reach)
       } else {
         planning.put_down()
       }

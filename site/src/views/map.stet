@@ -12,7 +12,7 @@ const days_in_the_news = 20
 pub view DesertMap() {
   is_windy = replay.lens == :time_lapse and (replay.year is none or replay.is_playing)
 
-  <div class="map" class.faded={replay.lens == :sand_map}>
+  <div class="map" class.in-year={replay.year is not none} class.faded={replay.lens == :sand_map}>
     <Ground/>
     if replay.lens == :plan { <SitePlan/> } else { <Dunes/> }
     if is_windy { <Breeze wind={replay.prevailing_wind}/> }

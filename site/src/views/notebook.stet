@@ -31,7 +31,7 @@ view Briefing() {
     </li>
   </ul>
   <div class="stack" inert={not replay.is_planning}><Cart/></div>
-  <button class="primary" aria-busy={replay.start.running} on.click={replay.start()}>
+  <button id="start" class="primary" aria-busy={replay.start.running} on.click={replay.start()}>
     <Icon name={icons.wind}/>
     if replay.start.running { "The wind is rising…" } else { "Start the seasons" }
   </button>
@@ -49,7 +49,7 @@ view Diary() {
         }
       </p>
     </hgroup>
-    <button class="small" class.primary={replay.is_over} on.click={replay.back_to_planning()}>
+    <button class="small" class.primary={replay.is_over} on.click={change_fences()}>
       "Change the fences"
     </button>
   </header>
@@ -66,4 +66,9 @@ view Diary() {
     :plan => <Finds/>
     :sand_map => <Ledger/>
   }
+}
+
+fn change_fences() {
+  replay.back_to_planning()
+  Window.focus("start")
 }
