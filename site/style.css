@@ -175,7 +175,7 @@ h3 { margin: 0; font-size: 1.05rem; font-weight: 500 }
 
 .rooms .number, .room-number { display: grid; place-items: center; width: 1.6em; height: 1.6em; border-radius: 50% }
 .rooms .number { background: var(--muted); font-size: 0.8rem }
-.room-number { background: rgb(253 230 180 / 0.55) }
+.room-number { background: rgb(253 230 180 / 0.8) }
 .rooms .discovered .number, .room-number.discovered { background: #176b66; color: #fff }
 
 /* On a small map, the numbers would hide the floors. */
@@ -183,7 +183,7 @@ h3 { margin: 0; font-size: 1.05rem; font-weight: 500 }
   .in-year .room-number { display: none }
 }
 
-.camp-label { color: #6e150d; font-style: italic }
+.camp-label { padding: 0.15em 0.5em; border-radius: 1em; background: rgb(253 230 180 / 0.7); color: #6e150d; font-style: italic }
 
 .news { z-index: 1; padding: 0.35em 0.6em; border-radius: 1em; background: #176b66; color: #fff; box-shadow: 0 2px 8px rgb(0 0 0 / 0.4) }
 

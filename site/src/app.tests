@@ -8,6 +8,9 @@ test "the page opens on a city that's all under sand" {
   expect tab.texts(css("h2")) == ["The Last Inn"]
   expect tab.texts(css(".room-number")) == ["1", "2", "3", "4", "5", "6", "7", "8", "9", "10"]
 
+  // The survey has the well house's west wall, with a gap for its door.
+  expect color_of(tab, "#marks", 45, 29).a > 0 and color_of(tab, "#marks", 45, 30).a == 0
+
   // The well house has a turquoise floor.
   floor = color_of(tab, "#ground", 47, 29)
   expect floor.b > 2 * floor.r and color_of(tab, "#dunes", 47, 29).a == 255

@@ -61,7 +61,7 @@ pub fn picture(evenings: [Desert], texture: Texture) -> List<u8> {
       grain = F64(texture.grain[pixel])
       ripple = zigzag(F64(texture.ripples[pixel]) + 0.45 * height_row[x])
       sunlight = 1.0 - (2.5 * shadow_row[x]).clamp(0.0, 1.0)
-      brightness = light_row[x] + sunlight * (0.2 + 0.055 * ripple) + 0.035 * grain
+      brightness = light_row[x] + sunlight * (0.2 + 0.07 * ripple) + 0.035 * grain
       shade = palette[(brightness * F64(shades)).to_int_clamped(0, shades - 1)]
       pixels[pixel * 4] = byte(shade.red)
       pixels[pixel * 4 + 1] = byte(shade.green)
@@ -85,8 +85,8 @@ fn light_on(heights: [F64]) -> List<F64> {
     (x, y) = (cell % columns, cell / columns)
     rise_east = value_at(heights, x + 1, y) - value_at(heights, x - 1, y)
     rise_south = value_at(heights, x, y + 1) - value_at(heights, x, y - 1)
-    facing = 0.085 * rise_east + 0.055 * rise_south
-    0.37 + 0.012 * heights[cell] + facing / (1.0 + 1.8 * facing.abs())
+    facing = 0.125 * rise_east + 0.08 * rise_south
+    0.37 + 0.012 * heights[cell] + facing / (1.0 + 3.0 * facing.abs())
   })
 }
 

@@ -8,20 +8,23 @@ import ./pen { Pen, fill_disc, fill_polygon, stroke_line }
 
 const shadow = "rgb(70 30 25 / 0.4)"
 
-// The survey's strings follow the middle of each wall.
-pub fn paint_survey(pen: Pen, floors: [Area], color: Str) {
-  pen.stroke_style = color
+// The buried walls, as the survey has them.
+pub fn paint_survey(pen: Pen, walls: [Cell]) {
+  for (offset, color) in [(-0.14, "rgb(255 244 214 / 0.55)"), (0.0, "rgb(128 66 34 / 0.62)")] {
+    pen.fill_style = color
+    for cell in walls {
+      (x, y) = Spot.of_cell(cell).middle()
+      pen.fill_rect(x - 0.42 + offset, y - 0.42 + offset, 0.84, 0.84)
+    }
+  }
+}
+
+// Once the wind is blowing, only a faint string is left round each floor.
+pub fn paint_strings(pen: Pen, floors: [Area]) {
+  pen.stroke_style = "rgb(70 35 20 / 0.35)"
   pen.line_width = 0.12
   pen.set_line_dash([0.3, 0.35])
-  for floor in floors {
-    pen.stroke_rect(
-      F64(floor.x) - 0.3,
-      F64(floor.y) - 0.3,
-      F64(floor.width) + 0.6,
-      F64(floor.height) + 0.6,
-    )
-  }
-
+  for floor in floors { pen.stroke_rect(floor.x, floor.y, floor.width, floor.height) }
   pen.set_line_dash([])
 }
 

@@ -48,7 +48,7 @@ pub view Verdict(is_camp_buried: Bool, score: Size) {
     if is_camp_buried {
       <h3>"The camp is buried"</h3>
       <p>
-        "Everyone got out, but the notebooks didn't, so no room counts. Wind back to see where that dune came from."
+        "Everyone got out, but the notebooks didn't, so no room counts. Rewind to see where that dune came from."
       </p>
     } else {
       <h3>"The camp saw out the year"<Stars count={findings.stars(expedition.dig, score)}/></h3>

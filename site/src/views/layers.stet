@@ -67,18 +67,30 @@ pub view SandMap() {
 }
 
 pub view Marks() {
+  live walls = expedition.dig.walls()
+
   task paint {
     restart on expedition.dig.id, planning.fences, replay.day, replay.season, replay.is_planning
 
     await next_draw()
     pen = fresh_pen(document.element("canvas#marks")) else return
-    survey_color = if replay.year is none { "rgb(70 35 20 / 0.85)" } else { "rgb(70 35 20 / 0.3)" }
-    marks.paint_survey(pen, expedition.dig.rooms.map(room => room.floor), survey_color)
+    if replay.is_planning {
+      marks.paint_survey(pen, @walls)
+    } else {
+      marks.paint_strings(pen, expedition.dig.rooms.map(room => room.floor))
+    }
+
     marks.paint_camp(pen, expedition.dig.camp, replay.evening())
     paint_fences(pen)
   }
 
-  <canvas id="marks" width="1920" height="1200" aria-hidden="true"></canvas>
+  <canvas
+    id="marks"
+    width="1920"
+    height="1200"
+    role="img"
+    aria-label="A map of {expedition.dig.title} on day {replay.day}"
+  ></canvas>
 }
 
 fn paint_fences(pen: Pen) {

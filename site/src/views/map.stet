@@ -35,7 +35,7 @@ view Labels() {
   </Pin>
   for i, progress in replay.progress key i {
     room = expedition.dig.rooms[i]
-    corner = (F64(room.floor.x) + 0.7, F64(room.floor.y) + 0.7)
+    corner = (F64(room.floor.x), F64(room.floor.y))
     <Pin
       at={if replay.year is none { room.floor.middle() } else { corner }}
       class="room-number"

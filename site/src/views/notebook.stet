@@ -24,7 +24,10 @@ view Briefing() {
       <Icon name={icons.landmark}/>
       "A room is discovered when its whole floor stays bare for {expedition.dig.days_required} days in a row."
     </li>
-    <li><Icon name={icons.tent}/>"The camp is lost if its sand gets {burial_depth} slabs deep."</li>
+    <li>
+      <Icon name={icons.tent}/>
+      "The camp is lost if its sand gets {burial_depth} slabs deep on average."
+    </li>
     <li>
       <Icon name={icons.star}/>
       "Find {expedition.dig.targets[0]}, {expedition.dig.targets[1]} or {expedition.dig.targets[2]} rooms for one, two or three stars."
