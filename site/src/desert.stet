@@ -77,6 +77,9 @@ fn Desert.blow(edit self, wind: Wind, dawn: Terrain, luck: u32) {
 
   // Nor is a slab lifted from a sheltered spot and then replaced by another.
   claim before Desert.move_slab(_, from, _, _) { not is_sheltered(dawn, wind.heading, from) }
+
+  // A slab that lands on bare ground stays there, so it can't come and go unseen between evenings.
+  claim before Desert.move_slab(_, from, _, _) { dawn.depths[from] > 0 }
   claim @at_start() == old @at_start()
 
   sheltered = find_shelter(dawn, wind.heading)

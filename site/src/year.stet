@@ -36,6 +36,11 @@ pub fn Year.run(dig: Dig, fences: [Fence]) -> Year {
     }
   }
 
+  // The camp is never called safe if it was buried on any evening, and only a burial ends the year
+  // early.
+  claim result.is_camp_buried == result.evenings.any(desert => is_burying_camp(desert, dig))
+  claim result.is_camp_buried or result.evenings.size == days_in_year + 1
+
   depths = dig.first_depths()
   fence_tops = tops_of(fences, depths)
   var desert = Desert(depths, dig.city)
