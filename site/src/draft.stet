@@ -24,7 +24,7 @@ pub fn Draft.new(plan: Plan, spot: Spot, reach: Size = pointer_reach) -> Draft {
     return Draft { fence, grip: :whole(fence, spot), replaces: index }
   }
 
-  held = if to_end <= to_start { fence } else { Fence { from: fence.to, to: fence.from } }
+  held = if to_end <= to_start { fence } else { fence.reversed() }
   Draft { fence: held, grip: :end, replaces: index }
 }
 
@@ -45,12 +45,13 @@ pub fn Draft.drag_to(edit self, spot: Spot, plan: Plan) {
   }
 }
 
-pub fn Draft.refusal(self, plan: Plan) -> Refusal? { @rest_of(plan).refusal(@fence) }
+pub fn Draft.refusal(self, plan: Plan) -> Refusal? { @rest_of(plan).refusal(@fence.in_order()) }
 
 // The plan's fences as they'd be if this one were put down now.
 pub fn Draft.among(self, plan: Plan) -> List<Fence> {
   var fences = plan.fences
-  if @replaces is some(index) { fences[index] = @fence } else { fences.push(@fence) }
+  held = @fence.in_order()
+  if @replaces is some(index) { fences[index] = held } else { fences.push(held) }
   fences
 }
 

@@ -16,7 +16,7 @@ test "a new fence stops where the reed runs out" {
 
 test "either end can be dragged, and the fence's own reed is used again" {
   expect dragged(11, 21, 10, 59) == [between(10, 10, 10, 35), between(30, 5, 35, 5)]
-  expect dragged(10, 10, 10, 15) == [between(10, 20, 10, 15), between(30, 5, 35, 5)]
+  expect dragged(10, 10, 10, 15) == [between(10, 15, 10, 20), between(30, 5, 35, 5)]
 }
 
 test "a fence that's held by its middle moves whole" {
@@ -28,4 +28,13 @@ test "putting down a draft that isn't refused loses no fence" (press: Spot, path
   for spot in path { draft.drag_to(spot, two_fences) }
   fences = draft.among(two_fences)
   expect (draft.refusal(two_fences) is none) == (Plan(30, camp, fences: fences).fences == fences)
+}
+
+test "pressing a fence and letting go changes nothing" {
+  spot = each(Spot { x: 10, y: 10 }, Spot { x: 10, y: 15 }, Spot { x: 10, y: 20 })
+  expect Draft(two_fences, spot).among(two_fences) == two_fences.fences
+}
+
+test "a fence is the same whichever end it's drawn from" {
+  expect dragged(70, 0, 75, 5) == dragged(75, 5, 70, 0)
 }

@@ -83,3 +83,10 @@ test "saved fences that the cart couldn't supply are dropped" {
   tab.visit("/")
   expect fence_list(tab) == ["4 m"]
 }
+
+test "fences can still be planted when the browser won't save them" {
+  tab = open_tab("/")
+  tab.set_storage_full(true)
+  drag(tab, 10, 10, 10, 15)
+  expect fence_list(tab) == ["5 m"]
+}

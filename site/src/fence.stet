@@ -40,6 +40,14 @@ pub fn Fence.cells(self) -> List<Cell> {
   cells
 }
 
+// A slanting fence's cells depend a little on which end is first, so this puts its ends in a
+// standard order.
+pub fn Fence.in_order(self) -> Fence {
+  if @from.cell() <= @to.cell() { self } else { @reversed() }
+}
+
+pub fn Fence.reversed(self) -> Fence { Fence { from: @to, to: @from } }
+
 // The point that's this share of the way from one end to the other.
 pub fn Fence.point_at(self, share: F64) -> (F64, F64) {
   (x, y) = @from.middle()
