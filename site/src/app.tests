@@ -6,6 +6,11 @@ with test_tabs
 test "the page opens on a city that's all under sand" {
   tab = open_tab("/")
   expect tab.texts(css("h2")) == ["The Last Inn"]
+  expect tab.texts(css(".goals li")) == [
+    "A room is discovered when its whole floor stays bare for 7 days in a row.",
+    "The camp is lost if its sand gets 10 slabs deep on average.",
+    "Find 3, 6 or 10 rooms for one, two or three stars.",
+  ]
   expect tab.texts(css(".room-number")) == ["1", "2", "3", "4", "5", "6", "7", "8", "9", "10"]
 
   // The survey has the well house's west wall, with a gap for its door.

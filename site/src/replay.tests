@@ -1,4 +1,5 @@
 import test_tabs { BrowserTab, css, open_tab, wait }
+import ./digs/inn { inn }
 import ./helpers { color_of, drag, run_to }
 
 with test_tabs
@@ -13,6 +14,8 @@ test "the almanac gives each season's wind" {
   tab = open_tab("/")
   expect tab.texts(css(".seasons small"))
     == ["Strong west wind", "Strong west wind", "Strong north wind", "Steady north-west wind"]
+  expect tab.attribute(css(".seasons button:nth-child(3) .vane"), "style") is some(style)
+    and style.contains(" 90deg")
 }
 
 test "the time-lapse plays at its pace, pauses, stops at the end and replays" {
@@ -68,4 +71,20 @@ test "the slider can't go past the day when the camp was buried" {
   expect heading(tab) == "Day 282"
   tab.type("Day", "340")
   expect day_shown(tab) == 282
+}
+
+test "the diary gives the day's own wind, and a fence fades as it's buried" {
+  set_time_limit(120s)
+  tab = open_tab("/")
+  tab.click("Ask the foreman")
+  run_to(tab, 1)
+
+  // The stakes' shadows fall just east of the fence, until there's nothing left to cast them.
+  expect any y in 18..26 { color_of(tab, "#marks", 25, y).a > 0 }
+  tab.type("Day", "130")
+  expect every y in 18..26 { color_of(tab, "#marks", 25, y).a == 0 }
+
+  // The summer's westerly veers on this day.
+  expect inn.climate.wind_on(130).heading == :south_east
+  expect tab.texts(css(".date p")) == ["Strong north-west wind"]
 }
