@@ -24,15 +24,18 @@ pub fn Year.run(dig: Dig, fences: [Fence]) -> Year {
   // Each evening's count of slabs goes back to the same first morning.
   claim every desert in result.evenings { desert.at_start() == result.evenings[0].at_start() }
 
-  // A room is discovered on a day when its floor has stayed bare for long enough, and no room that
-  // had such a day is missed.
+  // A room is discovered on a day when its floor has stayed bare for long enough, and no earlier
+  // such day is missed.
   claim result.discoveries.size == dig.rooms.size
   claim every i, room in dig.rooms {
-    match result.discoveries[i] {
-      some(day) => stayed_bare(result.evenings, room.floor, dig.days_required, day)
-      none => every day in 0..result.evenings.size {
-        not stayed_bare(result.evenings, room.floor, dig.days_required, day)
-      }
+    if result.discoveries[i] is some(day) {
+      stayed_bare(result.evenings, room.floor, dig.days_required, day)
+    }
+  }
+
+  claim every i, room in dig.rooms {
+    every day in 0..(result.discoveries[i] else result.evenings.size) {
+      not stayed_bare(result.evenings, room.floor, dig.days_required, day)
     }
   }
 
