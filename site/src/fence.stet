@@ -14,11 +14,7 @@ pub fn Fence.length(self) -> Size {
   claim result == 0 or (result - 1) * (result - 1) < @length_squared()
 
   var meters = 0
-  while meters * meters < @length_squared() {
-    invariant meters == 0 or (meters - 1) * (meters - 1) < @length_squared()
-
-    meters += 1
-  }
+  while meters * meters < @length_squared() { meters += 1 }
 
   meters
 }

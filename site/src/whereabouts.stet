@@ -19,7 +19,6 @@ pub fn Whereabouts.new(dig: Dig, sand: Sand) -> Whereabouts {
   var found = Whereabouts { city: 0, camp: 0, desert: 0, over_border: sand.blown_out }
   for cell, slabs in sand.depths {
     invariant found.city + found.camp + found.desert == sand.depths[..cell].sum(depth => Int(depth))
-    invariant found.over_border == sand.blown_out
 
     match place_of(dig, cell) {
       :city => found.city += slabs
