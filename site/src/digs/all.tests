@@ -6,19 +6,21 @@ import ../year { Year }
 // A search found these. They show that the last star can be had.
 fn winning_fences(dig: Dig) -> List<Fence> {
   match dig.id {
-    "inn" => [between(21, 18, 28, 7), between(44, 2, 29, 10)]
+    "inn" => [between(60, 0, 37, 5), between(17, 3, 18, 24)]
     "potters" => [between(31, 1, 22, 20), between(20, 31, 17, 40)]
     else => [
-      between(26, 13, 30, 0),
+      between(30, 0, 26, 13),
       between(7, 1, 4, 10),
       between(39, 43, 52, 59),
       between(16, 8, 18, 37),
-      between(79, 21, 79, 17),
+      between(79, 17, 79, 21),
     ]
   }
 }
 
 fn stars_for(dig: Dig, fences: [Fence]) -> Int {
+  // These are fences that a player could draw.
+  expect fences.all(fence => fence == fence.in_order())
   expect Plan(dig.cartload, dig.camp, fences: fences).fences == fences
   year = Year.run(dig, fences)
   expect not year.is_camp_buried
