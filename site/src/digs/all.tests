@@ -45,3 +45,26 @@ test "rooms lie inside their city, clear of each other, and the camp lies outsid
     }
   }
 }
+
+test "each dig asks for its own bare days, and has its own reed and targets" {
+  expect digs.map(dig => dig.id) == ["inn", "potters", "temple"]
+  expect digs.map(dig => dig.days_required) == [7, 10, 14]
+  expect digs.map(dig => dig.cartload) == [50, 45, 80]
+  expect digs.map(dig => dig.targets) == [[3, 6, 10], [5, 9, 12], [4, 8, 12]]
+}
+
+// The days are written out, and not read from the dig, so that a change to a dig's is noticed.
+test "each room is found on the evening that ends its first 7, 10 or 14 bare days" {
+  set_time_limit(120s)
+  (dig, days) = each((inn, 7), (potters, 10), (temple, 14))
+  year = Year.run(dig, winning_fences(dig))
+  for i, room in dig.rooms {
+    // Each evening is one letter. Whole days lie between evenings, so it takes one evening more.
+    diary = year.evenings.map(desert => {
+      if room.floor.cells().all(cell => desert.depth(cell) == 0) { "." } else { "s" }
+    })
+
+    spell_starts = diary.join("").bytes.find_bytes(".".repeat(days + 1))
+    expect year.discoveries[i] == spell_starts.map(start => start + days)
+  }
+}
