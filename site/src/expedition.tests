@@ -1,15 +1,28 @@
 import test_tabs { BrowserTab, css, open_blank_tab, open_tab, wait }
+import ./digs/all { digs }
 import ./helpers { color_of, drag, run_to }
 
 with test_tabs
 
 const inn_button = css("nav button:nth-child(1)")
 const potters_button = css("nav button:nth-child(2)")
+const temple_button = css("nav button:nth-child(3)")
 
 fn fence_list(tab: BrowserTab) -> List<Text> { tab.texts(css(".fences li")) }
 
 fn inn_stars(tab: BrowserTab) -> Text? {
   tab.attribute(css("nav button:nth-child(1) .stars"), "aria-label")
+}
+
+fn stars_by_dig(tab: BrowserTab) -> List<Int> {
+  [1, 2, 3].map(place => tab.count(css("nav button:nth-child({place}) .earned")))
+}
+
+// The numbers of the rooms that are discovered, each with the day when it was.
+fn rooms_found(tab: BrowserTab) -> List<Text> {
+  days = tab.texts(css(".rooms .discovered small"))
+  numbers = tab.texts(css(".rooms .discovered .number"))
+  List.filled_by(days.size, i => "{numbers[i]} {days[i]}")
 }
 
 test "each dig has its own map, fences and Undo, and a reload keeps the fences" {
@@ -27,6 +40,91 @@ test "each dig has its own map, fences and Undo, and a reload keeps the fences" 
   expect tab.texts(css("h2")) == ["Potters' Cross"] and fence_list(tab) == ["8 m"]
   tab.click(inn_button)
   expect fence_list(tab) == ["5 m"]
+}
+
+test "the potters' dig is planned, run and scored by its own terms" {
+  set_time_limit(240s)
+  tab = open_tab("/")
+  tab.click(potters_button)
+  expect tab.has_text(css(".goals"), "stays bare for 10 days in a row")
+  expect tab.has_text(css(".goals"), "Find 5, 9 or 12 rooms")
+  expect tab.texts(css(".reed-left")) == ["45 of 45 m"]
+  expect tab.texts(css(".seasons small"))
+    == ["Steady west wind", "Strong north wind", "Strong north-west wind", "Steady west wind"]
+  drag(tab, 60, 15, 75, 15)
+  expect tab.is_visible("A fence can't run through the camp.")
+
+  tab.click("Ask the foreman")
+  run_to(tab, 116)
+  expect tab.texts(css(".rooms li:nth-child(9) small")) == ["bare for 9 of 10 days"]
+  tab.click("Skip to the end")
+  expect rooms_found(tab) == [
+    "1 found on day 235",
+    "2 found on day 273",
+    "4 found on day 331",
+    "9 found on day 117",
+    "10 found on day 136",
+  ]
+  expect tab.is_visible("You found 5 rooms. Find 9 for the next star.")
+  expect stars_by_dig(tab) == [0, 1, 0]
+
+  tab.reload()
+  expect tab.has_text(css(".notebook"), "Your best here is 5 rooms.")
+  tab.click(inn_button)
+  expect not tab.has_text(css(".notebook"), "Your best here")
+}
+
+test "the temple is planned, run and scored by its own terms, after a year at the inn" {
+  set_time_limit(240s)
+  tab = open_tab("/")
+  run_to(tab, 200)
+  tab.click(temple_button)
+  expect tab.has_text(css(".goals"), "stays bare for 14 days in a row")
+  expect tab.has_text(css(".goals"), "Find 4, 8 or 12 rooms")
+  expect tab.texts(css(".reed-left")) == ["80 of 80 m"]
+  expect tab.texts(css(".seasons small"))
+    == ["Strong west wind", "Steady south-west wind", "Strong east wind", "Strong north-east wind"]
+  drag(tab, 10, 45, 24, 45)
+  expect tab.is_visible("A fence can't run through the camp.")
+
+  tab.click("Ask the foreman")
+  run_to(tab, 143)
+  expect tab.texts(css(".rooms li:nth-child(2) small")) == ["bare for 13 of 14 days"]
+  tab.click("Skip to the end")
+  expect rooms_found(tab)
+    == ["1 found on day 287", "2 found on day 144", "12 found on day 339", "13 found on day 277"]
+  expect tab.is_visible("You found 4 rooms. Find 8 for the next star.")
+  expect stars_by_dig(tab) == [0, 0, 1]
+
+  // The gauge and the ledger are the temple's too.
+  tab.type("Day", "0")
+  (temple, depths) = (digs[2], digs[2].first_depths())
+  tenths = temple.camp.cells().sum(cell => Int(depths[cell])) * 10 / 42
+  expect tab.texts(css(".camp-depth")) == ["{tenths / 10}.{tenths % 10} of 10 slabs"]
+  tab.click("Where the sand went")
+  city_sand = temple.city.cells().sum(cell => Int(depths[cell]))
+  expect tab.texts(css(".whereabouts dd")) == [city_sand.with_commas(), "0", "0", "0"]
+}
+
+test "a better year replaces the best, with its fences, and three stars end the hunt" {
+  set_time_limit(240s)
+  tab = open_tab("/")
+  tab.click(potters_button)
+  tab.click("Ask the foreman")
+  run_to(tab, 360)
+  tab.click("Change the fences")
+  tab.click("Clear")
+  drag(tab, 31, 1, 22, 20)
+  drag(tab, 20, 31, 17, 40)
+  run_to(tab, 360)
+  expect tab.is_visible("You found 12 rooms, and never lifted a shovel.")
+  expect tab.attribute(css(".verdict .stars"), "aria-label") == "3 of 3 stars"
+  expect stars_by_dig(tab) == [0, 3, 0]
+
+  tab.click("Change the fences")
+  tab.click("Clear")
+  tab.click("Put those fences back")
+  expect fence_list(tab) == ["22 m", "10 m"]
 }
 
 test "the best year is recorded at its end, and a worse one doesn't replace it" {
