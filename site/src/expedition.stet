@@ -20,10 +20,10 @@ pub fn open(chosen: Dig) {
 
 pub fn save_fences(fences: [Fence]) {
   id = @dig.id
-  @saved.change(it => it.digs.get_or_insert(id, Record {}).fences = fences)
+  @saved.change(it => it.keep_fences(id, fences))
 }
 
 pub fn save_score(score: Size, fences: [Fence]) {
   id = @dig.id
-  @saved.change(it => it.digs.get_or_insert(id, Record {}).enter(score, fences))
+  @saved.change(it => it.enter_year(id, score, fences))
 }

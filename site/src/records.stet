@@ -11,7 +11,28 @@ pub Records is Json
 
 pub fn Records.for_dig(self, id: Str) -> Record { @digs.get(id) else Record {} }
 
-pub fn Record.enter(edit self, score: Size, fences: [Fence]) {
+// Keeping one dig's fences changes neither its best year nor any other dig's record.
+pub fn Records.keep_fences(edit self, id: Str, fences: [Fence]) {
+  spec was = old @for_dig(id)
+  claim @for_dig(id).fences == fences
+  claim @for_dig(id).best_score == was.best_score and @for_dig(id).best_fences == was.best_fences
+  claim every other: Text { other == id or @digs.get(other) == (old @digs).get(other) }
+
+  @digs.get_or_insert(id, Record {}).fences = fences
+}
+
+// A year counts for its own dig alone, and only replaces a worse one.
+pub fn Records.enter_year(edit self, id: Str, score: Size, fences: [Fence]) {
+  spec was = old @for_dig(id)
+  claim @for_dig(id).best_score == max(was.best_score, score)
+  claim @for_dig(id).best_fences == if score > was.best_score { fences } else { was.best_fences }
+  claim @for_dig(id).fences == was.fences
+  claim every other: Text { other == id or @digs.get(other) == (old @digs).get(other) }
+
+  @digs.get_or_insert(id, Record {}).enter(score, fences)
+}
+
+fn Record.enter(edit self, score: Size, fences: [Fence]) {
   claim @best_score == max(old @best_score, score)
   claim @best_fences == if score > old @best_score { fences } else { old @best_fences }
 
