@@ -13,9 +13,16 @@ const steepest_step = 2
 // The desert beyond the border feeds each cell on the upwind edge until it's this deep.
 const depth_beyond_border = 5
 
+// Depths are kept in bytes, so the wind leaves a slab where it is if it would land on a pile this
+// tall. That's some ten times the tallest dune that any plan has been seen to raise.
+const tallest_pile = 255
+
 // The slabs that lay over the city at the start are kept apart, to show where they end up. They
 // move just as the rest do.
-pub data Desert { city_sand: Sand, other_sand: Sand }
+pub type Desert { pub readonly city_sand: Sand, pub readonly other_sand: Sand }
+  claim every cell: Cell {
+    @city_sand.depths[cell] + @other_sand.depths[cell] <= tallest_pile
+  }
 
 pub fn Desert.new(depths: [u8], city: Area) -> Desert {
   require depths.size == cell_count
@@ -93,7 +100,8 @@ fn Desert.blow(edit self, wind: Wind, dawn: Terrain, luck: u32) {
 
     var dice = Dice(luck, cell)
     if dice.chance(wind.strength) and dawn.depths[cell] > 0 and not sheltered[cell] {
-      @move_slab(cell, air.landing(column_of(cell), row_of(cell), edit dice), dice.next())
+      landing = air.landing(column_of(cell), row_of(cell), edit dice)
+      if @has_room_at(landing) { @move_slab(cell, landing, dice.next()) }
     }
 
     @feed_edge(cell, wind, air, edit dice)
@@ -109,8 +117,15 @@ fn Desert.feed_edge(edit self, cell: Cell, wind: Wind, air: Air, edit dice: Dice
   y = row_of(cell) - wind.heading.dy
   if is_on_map(x, y) { return }
   for _ in Int(air.depths[cell])..depth_beyond_border {
-    if dice.chance(wind.strength) { @other_sand.bring_in(air.landing(x, y, edit dice)) }
+    if not dice.chance(wind.strength) { continue }
+    landing = air.landing(x, y, edit dice)
+    if @has_room_at(landing) { @other_sand.bring_in(landing) }
   }
+}
+
+// There's always room beyond the border.
+fn Desert.has_room_at(self, landing: Cell?) -> Bool {
+  if landing is some(cell) { @depth(cell) < tallest_pile } else { true }
 }
 
 // Lets one slab slide off each slope that's too steep. That's gravity's work, so it happens in
@@ -152,7 +167,7 @@ fn Desert.slide_from(self, cell: Cell, roll: Size) -> Cell? {
 
 // A pile is well mixed, so each of its slabs is as likely to be the one that moves.
 fn Desert.move_slab(edit self, from: Cell, to: Cell?, pick: u32) {
-  proved require @depth(from) > 0
+  proved require @depth(from) > 0 and @has_room_at(to)
 
   if pick % @depth(from) < @city_sand.depths[from] {
     @city_sand.move(from, to)

@@ -75,3 +75,16 @@ test "a tower slumps until no slope is too steep" {
   expect desert.depth(cell_at(10, 10)) == 3
   expect [(9, 10), (11, 10), (10, 9), (10, 11)].all(((x, y)) => desert.depth(cell_at(x, y)) == 1)
 }
+
+// No plan that's been tried comes near this, but depths are kept in bytes.
+test "a pile that's as tall as can be takes no more, from the map or from beyond it" {
+  heading = each(Heading.east, Heading.north_west)
+  var desert = sheet(255)
+  desert.pass_day(Wind { heading, strength: 100 }, no_fences, 1)
+  expect desert.blown_out() > 0 and desert.depths().sum(depth => Int(depth)) == desert.on_map()
+
+  wall = List.filled_by(cell_count, cell => if column_of(cell) == 1 { u8(255) } else { 0 })
+  var walled = Desert(wall, city)
+  walled.pass_day(Wind { heading: :east, strength: 100 }, no_fences, 1)
+  expect walled.blown_in() > 0 and walled.depths().sum(depth => Int(depth)) == walled.on_map()
+}

@@ -1,7 +1,7 @@
 // A dig is one buried city, with its winds and the expedition's camp.
 import math { tau }
 import ./dice { Dice }
-import ./fence { Fence }
+import ./fence { Fence, deepest_footing }
 import ./grid { Area, Cell, Heading, cell_at, cell_count, column_of, row_of }
 import ./weather { Climate }
 
@@ -55,6 +55,8 @@ const dune_spacing = 21.0
 // The sand that the expedition finds is a sheet with low dunes on it, which face the spring wind.
 pub fn Dig.first_depths(self) -> List<u8> {
   claim result.size == cell_count
+  // No ground starts bare, and a fence can be planted anywhere.
+  claim every depth in result { 1 <= depth <= deepest_footing }
 
   heading = @climate.prevailing(:spring).heading
   angle = F64(Int(heading)) * tau / 8.0
@@ -64,7 +66,7 @@ pub fn Dig.first_depths(self) -> List<u8> {
     across = y * angle.cos() - x * angle.sin()
     var dice = Dice(@climate.seed, -1 - cell)
     depth = thinnest_cover + dune_height * dune_shape(along, across) + dice.fraction()
-    u8(depth.to_int_clamped(1, 255))
+    u8(depth.to_int_clamped(1, deepest_footing))
   })
 }
 

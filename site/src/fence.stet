@@ -5,6 +5,9 @@ import ./grid { Area, Cell, Spot, cell_at, cell_count }
 // A fence stands this many slabs above the sand that it's planted in.
 pub const fence_height = 12
 
+// The top of a fence that stood in deeper sand wouldn't fit in a byte.
+pub const deepest_footing = 255 - fence_height
+
 pub data Fence { from: Spot, to: Spot }
 pub Fence is Json
 

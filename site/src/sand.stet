@@ -28,7 +28,7 @@ pub fn Sand.on_map(self) -> Int {
 
 // Moves one slab, which leaves the map if it has nowhere to land.
 pub fn Sand.move(edit self, from: Cell, to: Cell?) {
-  proved require @depths[from] > 0
+  proved require @depths[from] > 0 and @has_room_at(to)
   claim every cell: Cell {
     Int(@depths[cell]) == old @depths[cell] - count_if(cell == from) + count_if(to == cell)
   }
@@ -42,6 +42,7 @@ pub fn Sand.move(edit self, from: Cell, to: Cell?) {
 
 // Brings in one slab from beyond the border. If it has nowhere to land, it's counted out again.
 pub fn Sand.bring_in(edit self, to: Cell?) {
+  proved require @has_room_at(to)
   claim every cell: Cell {
     Int(@depths[cell]) == old @depths[cell] + count_if(to == cell)
   }
@@ -51,6 +52,11 @@ pub fn Sand.bring_in(edit self, to: Cell?) {
 
   @blown_in += 1
   if to is some(landing) { @depths[landing] += 1 } else { @blown_out += 1 }
+}
+
+// A depth has to fit in its byte.
+pub spec fn Sand.has_room_at(self, landing: Cell?) -> Bool {
+  if landing is some(cell) { @depths[cell] < 255 } else { true }
 }
 
 spec fn count_if(condition: Bool) -> Int {
