@@ -1,7 +1,7 @@
 // The desert, and what one day's wind does to it. This follows Werner's slab model of dunes (1995):
 // the wind lifts slabs from open spots and drops them downwind, and then steep slopes slide.
 import ./dice { Dice }
-import ./flight { Air }
+import ./flight { Air, can_fly }
 import ./grid { Area, Cell, Heading, cell_at, cell_count, column_of, is_on_map, row_of }
 import ./sand { Sand }
 import ./shelter { Terrain, find_shelter, is_sheltered }
@@ -66,6 +66,19 @@ pub fn Desert.pass_day(edit self, wind: Wind, fence_tops: [u8], luck: u32) {
   require fence_tops.size == cell_count
   claim @at_start() == old @at_start()
 
+  spec dawn = Terrain { depths: old @depths(), fence_tops }
+  spec sheltered = find_shelter(dawn, wind.heading)
+
+  // A slab is only counted out if it flew to the border, and in if it flew from beyond it.
+  claim before Sand.move(_, from, to) {
+    if to is none { can_fly(sheltered, wind.heading, column_of(from), row_of(from), none) }
+  }
+
+  claim before Sand.bring_in(_, to) { can_blow_in(sheltered, wind.heading, to) }
+
+  // Nor can the count be started afresh.
+  claim never uses Sand.new
+
   @blow(wind, Terrain { depths: @depths(), fence_tops }, luck)
   @settle(~luck)
 }
@@ -105,6 +118,16 @@ fn Desert.blow(edit self, wind: Wind, dawn: Terrain, luck: u32) {
     }
 
     @feed_edge(cell, wind, air, edit dice)
+  }
+}
+
+// Whether a slab can reach this landing from just beyond the upwind border.
+spec fn can_blow_in(sheltered: [Bool], heading: Heading, landing: Cell?) -> Bool {
+  require sheltered.size == cell_count
+
+  any edge: Cell {
+    (x, y) = (column_of(edge) - heading.dx, row_of(edge) - heading.dy)
+    not is_on_map(x, y) and can_fly(sheltered, heading, x, y, landing)
   }
 }
 

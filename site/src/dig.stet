@@ -55,6 +55,7 @@ const dune_spacing = 21.0
 // The sand that the expedition finds is a sheet with low dunes on it, which face the spring wind.
 pub fn Dig.first_depths(self) -> List<u8> {
   claim result.size == cell_count
+
   // No ground starts bare, and a fence can be planted anywhere.
   claim every depth in result { 1 <= depth <= deepest_footing }
 

@@ -1,6 +1,6 @@
 // How far a slab travels once it's in the air.
 import ./dice { Dice }
-import ./grid { Cell, Heading, cell_at, is_on_map }
+import ./grid { Cell, Heading, cell_at, cell_count, columns, is_on_map, rows }
 import ./weather { veer }
 
 // Sand bounces off hard ground and sticks to other sand, which is why it gathers into dunes.
@@ -10,12 +10,52 @@ const swerving_chance = 10
 
 // The wind's heading, and the ground as it was at dawn.
 pub data Air { heading: Heading, depths: [u8], sheltered: [Bool] }
+  where depths.size == cell_count and sheltered.size == cell_count
+
+// Whether a slab that leaves (x, y) can end up at this landing, which is none beyond the border.
+// Each step is to a cell that's downwind, and it flies over no shelter. So it only gets over the
+// border along an open path that leads all the way there.
+pub spec fn can_fly(sheltered: [Bool], heading: Heading, x: Int, y: Int, landing: Cell?) -> Bool {
+  require sheltered.size == cell_count
+
+  any step: Heading {
+    step.is_close_to(heading) and can_end_at(sheltered, heading, x + step.dx, y + step.dy, landing)
+  }
+}
+
+// The same, for a slab that has just come over (x, y), and may drop there.
+spec fn can_end_at(sheltered: [Bool], heading: Heading, x: Int, y: Int, landing: Cell?) -> Bool {
+  require sheltered.size == cell_count
+  decreases steps_left(heading, x, y)
+
+  if not is_on_map(x, y) { return landing is none }
+  cell = y * columns + x
+  landing == cell
+    or (not sheltered[cell] and any step: Heading {
+      step.is_close_to(heading)
+        and can_end_at(sheltered, heading, x + step.dx, y + step.dy, landing)
+    })
+}
+
+// At most this many steps downwind take a slab off the map.
+spec fn steps_left(heading: Heading, x: Int, y: Int) -> Int {
+  if is_on_map(x, y) { columns + rows - x * heading.dx - y * heading.dy } else { 0 }
+}
 
 // Follows a slab downwind from (x, y), a cell at a time. It drops in the first shelter that it
 // meets, if it hasn't landed before. Returns none if it crosses the border.
 pub fn Air.landing(self, x: Int, y: Int, edit dice: Dice) -> Cell? {
+  proved require -1 <= x <= columns and -1 <= y <= rows
+  claim can_fly(@sheltered, @heading, x, y, result)
+
   var at_x = x, at_y = y
   loop {
+    invariant every landing: Cell? {
+      if can_fly(@sheltered, @heading, at_x, at_y, landing) {
+        can_fly(@sheltered, @heading, x, y, landing)
+      }
+    }
+
     step = veer(@heading, swerving_chance, edit dice)
     at_x += step.dx
     at_y += step.dy

@@ -51,6 +51,11 @@ pub fn Heading.turned(self, eighths: Int) -> Heading {
   Heading.all[(Int(self) + eighths).floor_mod(8)]
 }
 
+// Whether the two are the same, or an eighth of a circle apart.
+pub spec fn Heading.is_close_to(self, other: Heading) -> Bool {
+  @dx * other.dx + @dy * other.dy > 0
+}
+
 // A rectangle of cells that lies wholly on the map.
 pub data Area { x: Column, y: Row, width: Size, height: Size }
   where width >= 1 and height >= 1 and x + width <= columns and y + height <= rows

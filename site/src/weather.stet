@@ -46,6 +46,8 @@ pub fn Climate.wind_on(self, day: Day) -> Wind {
 
 // Turns an eighth of a circle to the left or to the right, each with this chance.
 pub fn veer(heading: Heading, chance: Percent, edit dice: Dice) -> Heading {
+  claim result.is_close_to(heading)
+
   roll = dice.roll()
   if roll >= 2 * chance { return heading }
   heading.turned(if roll < chance { -1 } else { 1 })
