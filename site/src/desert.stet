@@ -23,10 +23,17 @@ pub type Desert { pub readonly city_sand: Sand, pub readonly other_sand: Sand }
   claim every cell: Cell {
     @city_sand.depths[cell] + @other_sand.depths[cell] <= tallest_pile
   }
+  // None of the sand that blows in is taken for the city's.
+  claim @city_sand.blown_in == 0
 
 pub fn Desert.new(depths: [u8], city: Area) -> Desert {
   require depths.size == cell_count
   claim every cell: Cell { result.depth(cell) == depths[cell] }
+  claim every cell: Cell {
+    result.city_sand.depths[cell] == if city.has(cell) { depths[cell] } else { 0 }
+  }
+
+  claim result.has_no_crossings()
 
   Desert {
     city_sand: Sand(List.filled_by(cell_count, cell => if city.has(cell) {
@@ -56,7 +63,14 @@ pub fn Desert.at_start(self) -> Int { @city_sand.at_start + @other_sand.at_start
 pub fn Desert.blown_in(self) -> Int { @city_sand.blown_in + @other_sand.blown_in }
 pub fn Desert.blown_out(self) -> Int { @city_sand.blown_out + @other_sand.blown_out }
 
+pub spec fn Desert.first_counts(self) -> (Int, Int) { (@city_sand.at_start, @other_sand.at_start) }
+
+pub spec fn Desert.has_no_crossings(self) -> Bool {
+  @other_sand.blown_in == 0 and @other_sand.blown_out == 0 and @city_sand.blown_out == 0
+}
+
 pub fn Desert.on_map(self) -> Int {
+  claim result == range_list(0, cell_count).sum(cell => @depth(cell))
   claim result == @at_start() + @blown_in() - @blown_out()
 
   @city_sand.on_map() + @other_sand.on_map()
@@ -64,14 +78,16 @@ pub fn Desert.on_map(self) -> Int {
 
 pub fn Desert.pass_day(edit self, wind: Wind, fence_tops: [u8], luck: u32) {
   require fence_tops.size == cell_count
-  claim @at_start() == old @at_start()
+  claim @first_counts() == old @first_counts()
 
   spec dawn = Terrain { depths: old @depths(), fence_tops }
   spec sheltered = find_shelter(dawn, wind.heading)
 
   // A slab is only counted out if it flew to the border, and in if it flew from beyond it.
   claim before Sand.move(_, from, to) {
-    if to is none { can_fly(sheltered, wind.heading, column_of(from), row_of(from), none) }
+    if to is none {
+      can_fly(sheltered, wind.heading, column_of(from), row_of(from), none)
+    }
   }
 
   claim before Sand.bring_in(_, to) { can_blow_in(sheltered, wind.heading, to) }
@@ -100,12 +116,12 @@ fn Desert.blow(edit self, wind: Wind, dawn: Terrain, luck: u32) {
 
   // A slab that lands on bare ground stays there, so it can't come and go unseen between evenings.
   claim before Desert.move_slab(_, from, _, _) { dawn.depths[from] > 0 }
-  claim @at_start() == old @at_start()
+  claim @first_counts() == old @first_counts()
 
   sheltered = find_shelter(dawn, wind.heading)
   air = Air { heading: wind.heading, depths: dawn.depths, sheltered }
   for cell in 0..cell_count {
-    invariant @at_start() == old @at_start()
+    invariant @first_counts() == old @first_counts()
     invariant every other: Cell {
       @depth(other)
         >= dawn.depths[other] - (if other < cell and not sheltered[other] { 1 } else { 0 })
@@ -134,7 +150,7 @@ spec fn can_blow_in(sheltered: [Bool], heading: Heading, landing: Cell?) -> Bool
 // Blows in sand from beyond the border, if this cell is on the upwind edge.
 fn Desert.feed_edge(edit self, cell: Cell, wind: Wind, air: Air, edit dice: Dice) {
   claim every other: Cell { @depth(other) >= old @depth(other) }
-  claim @at_start() == old @at_start()
+  claim @first_counts() == old @first_counts()
 
   x = column_of(cell) - wind.heading.dx
   y = row_of(cell) - wind.heading.dy
@@ -159,7 +175,7 @@ fn Desert.settle(edit self, luck: u32) {
     if old @depth(cell) > 0 { @depth(cell) > 0 }
   }
 
-  claim @at_start() == old @at_start()
+  claim @first_counts() == old @first_counts()
 
   for turn in 0..2 * cell_count {
     cell = if turn < cell_count { turn } else { 2 * cell_count - 1 - turn }

@@ -21,6 +21,7 @@ pub fn Sand.new(take depths: List<u8>) -> Sand {
 }
 
 pub fn Sand.on_map(self) -> Int {
+  claim result == @depths.sum(depth => Int(depth))
   claim result == @at_start + @blown_in - @blown_out
 
   slabs_in(@depths)

@@ -21,8 +21,11 @@ pub type Year {
   claim 1 <= @evenings.size <= days_in_year + 1
 
 pub fn Year.run(dig: Dig, fences: [Fence]) -> Year {
-  // Each evening's count of slabs goes back to the same first morning.
-  claim every desert in result.evenings { desert.at_start() == result.evenings[0].at_start() }
+  // The year begins with the dig's own sand, and each evening's count of slabs goes back to that.
+  claim result.evenings[0] == Desert(dig.first_depths(), dig.city)
+  claim every desert in result.evenings {
+    desert.first_counts() == result.evenings[0].first_counts()
+  }
 
   // A room is discovered on a day when its floor has stayed bare for long enough, and no earlier
   // such day is missed.
