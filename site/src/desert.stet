@@ -83,6 +83,18 @@ pub fn Desert.pass_day(edit self, wind: Wind, fence_tops: [u8], luck: u32) {
   spec dawn = Terrain { depths: old @depths(), fence_tops }
   spec sheltered = find_shelter(dawn, wind.heading)
 
+  // Each slab that moves is either blown from a spot that's open and had sand at dawn, or slides
+  // down a steep slope.
+  claim never uses Sand.move except [Desert.move_slab]
+  claim before Desert.move_slab(desert, from, to, _) {
+    can_be_blown(dawn, wind.heading, from, to) or desert.can_slide(from, to)
+  }
+
+  // So sheltered ground is never laid bare, whatever the wind.
+  claim every cell: Cell {
+    if is_sheltered(dawn, wind.heading, cell) { @keeps_cover(old self, cell) }
+  }
+
   // A slab is only counted out if it flew to the border, and in if it flew from beyond it.
   claim before Sand.move(_, from, to) {
     if to is none {
@@ -97,6 +109,33 @@ pub fn Desert.pass_day(edit self, wind: Wind, fence_tops: [u8], luck: u32) {
 
   @blow(wind, Terrain { depths: @depths(), fence_tops }, luck)
   @settle(~luck)
+}
+
+// The desert as it will be after a day.
+pub fn Desert.next_evening(self, wind: Wind, fence_tops: [u8], luck: u32) -> Desert {
+  require fence_tops.size == cell_count
+
+  var desert = self
+  desert.pass_day(wind, fence_tops, luck)
+  desert
+}
+
+spec fn can_be_blown(dawn: Terrain, heading: Heading, from: Cell, to: Cell?) -> Bool {
+  not is_sheltered(dawn, heading, from)
+    and dawn.depths[from] > 0
+    and can_fly(find_shelter(dawn, heading), heading, column_of(from), row_of(from), to)
+}
+
+spec fn Desert.can_slide(self, from: Cell, to: Cell?) -> Bool {
+  lower = to else return false
+  (column_of(from) - column_of(lower)).abs() + (row_of(from) - row_of(lower)).abs() == 1
+    and @depth(from) - @depth(lower) > steepest_step
+}
+
+// Whether a cell has lost no more than sliding can take, which is two slabs in a day, and never the
+// last two.
+pub spec fn Desert.keeps_cover(self, earlier: Desert, cell: Cell) -> Bool {
+  @depth(cell) >= earlier.depth(cell) - 2 and @depth(cell) >= min(earlier.depth(cell), 2)
 }
 
 // Shelter is judged from the terrain at dawn, so the depths at dusk don't depend on the order in
@@ -175,9 +214,15 @@ fn Desert.settle(edit self, luck: u32) {
     if old @depth(cell) > 0 { @depth(cell) > 0 }
   }
 
+  claim every cell: Cell { @keeps_cover(old self, cell) }
   claim @first_counts() == old @first_counts()
 
   for turn in 0..2 * cell_count {
+    invariant every cell: Cell {
+      passes = if turn > 2 * cell_count - 1 - cell { 2 } else if turn > cell { 1 } else { 0 }
+      @depth(cell) >= old @depth(cell) - passes and @depth(cell) >= min(old @depth(cell), 2)
+    }
+
     cell = if turn < cell_count { turn } else { 2 * cell_count - 1 - turn }
     var dice = Dice(luck, turn)
     if @slide_from(cell, dice.roll()) is some(lower) { @move_slab(cell, lower, dice.next()) }
@@ -207,6 +252,8 @@ fn Desert.slide_from(self, cell: Cell, roll: Size) -> Cell? {
 // A pile is well mixed, so each of its slabs is as likely to be the one that moves.
 fn Desert.move_slab(edit self, from: Cell, to: Cell?, pick: u32) {
   proved require @depth(from) > 0 and @has_room_at(to)
+  claim before Sand.move(_, source, landing) { source == from and landing == to }
+  claim Sand.move.calls.size == 1
 
   if pick % @depth(from) < @city_sand.depths[from] {
     @city_sand.move(from, to)

@@ -16,7 +16,7 @@ pub data Air { heading: Heading, depths: [u8], sheltered: [Bool] }
 // Each step is to a cell that's downwind, and it flies over no shelter. So it only gets over the
 // border along an open path that leads all the way there.
 pub spec fn can_fly(sheltered: [Bool], heading: Heading, x: Int, y: Int, landing: Cell?) -> Bool {
-  require sheltered.size == cell_count
+  require sheltered.size == cell_count and -1 <= x <= columns and -1 <= y <= rows
 
   any step: Heading {
     step.is_close_to(heading) and can_end_at(sheltered, heading, x + step.dx, y + step.dy, landing)

@@ -4,7 +4,8 @@ import ./dig { Dig }
 import ./discovery { discovery_day, stayed_bare }
 import ./fence { Fence, tops_of }
 import ./grid { Area, Cell, cell_count }
-import ./weather { days_in_year }
+import ./shelter { Terrain, is_sheltered }
+import ./weather { Climate, Day, days_in_year }
 
 // The camp is lost when its sand is this many slabs deep on average.
 pub const burial_depth = 10
@@ -27,6 +28,13 @@ pub fn Year.run(dig: Dig, fences: [Fence]) -> Year {
     desert.first_counts() == result.evenings[0].first_counts()
   }
 
+  // Each evening comes from the one before, by that day's wind and the player's fences, and on no
+  // day is a spot dug out that's sheltered from that wind.
+  spec tops = tops_of(fences, dig.first_depths())
+  claim every day in 1..result.evenings.size {
+    is_days_work(result.evenings[day - 1], result.evenings[day], dig.climate, tops, day)
+  }
+
   // A room is discovered on a day when its floor has stayed bare for long enough, and no earlier
   // such day is missed.
   claim result.discoveries.size == dig.rooms.size
@@ -43,7 +51,8 @@ pub fn Year.run(dig: Dig, fences: [Fence]) -> Year {
   }
 
   // The camp is never called safe if it was buried on any evening, and only a burial ends the year
-  // early.
+  // early. The first one does.
+  claim every day in 0..result.evenings.size - 1 { not is_burying_camp(result.evenings[day], dig) }
   claim result.is_camp_buried == result.evenings.any(desert => is_burying_camp(desert, dig))
   claim result.is_camp_buried or result.evenings.size == days_in_year + 1
 
@@ -51,7 +60,12 @@ pub fn Year.run(dig: Dig, fences: [Fence]) -> Year {
   fence_tops = tops_of(fences, depths)
   var desert = Desert(depths, dig.city)
   var evenings: List<Desert> = [desert]
-  for day in 1..=days_in_year {
+  for day in 1..days_in_year + 1 {
+    invariant evenings.size == day and evenings[day - 1] == desert
+    invariant every past in 1..day {
+      is_days_work(evenings[past - 1], evenings[past], dig.climate, fence_tops, past)
+    }
+
     if is_burying_camp(desert, dig) { break }
     desert.pass_day(dig.climate.wind_on(day), fence_tops, dig.climate.luck_on(day))
     evenings.push(desert)
@@ -62,6 +76,24 @@ pub fn Year.run(dig: Dig, fences: [Fence]) -> Year {
     discoveries: dig.rooms.map(room => discovery_day(evenings, room.floor, dig.days_required)),
     glimpses: first_bare_evenings(evenings),
     evenings,
+  }
+}
+
+spec fn is_days_work(
+  before: Desert,
+  after: Desert,
+  climate: Climate,
+  tops: [u8],
+  day: Day,
+) -> Bool {
+  opaque
+
+  require tops.size == cell_count
+
+  wind = climate.wind_on(day)
+  dawn = Terrain { depths: before.depths(), fence_tops: tops }
+  after == before.next_evening(wind, tops, climate.luck_on(day)) and every cell: Cell {
+    if is_sheltered(dawn, wind.heading, cell) { after.keeps_cover(before, cell) }
   }
 }
 
