@@ -27,7 +27,7 @@ pub data Dig {
   foremans_fences: List<Fence>,
   // How many rooms earn one, two and three stars.
   targets: [Size; 3],
-}
+} where 0 < targets[0] < targets[1] < targets[2] <= rooms.size
 
 // Neighboring rooms share a wall, whose cells are listed once.
 pub fn Dig.walls(self) -> List<Cell> {

@@ -48,6 +48,12 @@ pub fn discovery_day(evenings: [Desert], floor: Area, required: Size) -> Size? {
 // How many whole days in a row the floor has been bare by the last of these evenings. It's none if
 // there's sand on it then.
 pub fn bare_spell(evenings: [Desert], floor: Area) -> Size? {
+  spec today = evenings.size - 1
+  claim (result is not none) == stayed_bare(evenings, floor, 0, today)
+  claim if result is some(days) {
+    stayed_bare(evenings, floor, days, today) and not stayed_bare(evenings, floor, days + 1, today)
+  }
+
   covered_on = evenings.find_last_where(desert => not is_bare(desert, floor)) else -1
   Size.of(evenings.size - covered_on - 2)
 }

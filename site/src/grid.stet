@@ -67,6 +67,10 @@ pub fn Area.has(self, cell: Cell) -> Bool {
 }
 
 pub fn Area.cells(self) -> List<Cell> {
+  claim result.size == @size()
+  claim every cell: Cell { result.has(cell) == @has(cell) }
+  claim every i in 1..result.size { result[i - 1] < result[i] }
+
   var cells = List<Cell>()
   for y in @y..@y + @height {
     for x in @x..@x + @width { cells.push(cell_at(x, y)) }

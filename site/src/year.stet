@@ -20,6 +20,17 @@ pub type Year {
   pub readonly glimpses: List<Size?>,
 }
   claim 1 <= @evenings.size <= days_in_year + 1
+  claim every discovery in @discoveries {
+    if discovery is some(day) { day < @evenings.size }
+  }
+  claim @glimpses.size == cell_count
+  claim every cell: Cell { is_first_bare(@evenings, cell, @glimpses[cell]) }
+
+// Whether this is the first evening when the cell was bare, or none if it never was.
+spec fn is_first_bare(evenings: [Desert], cell: Cell, first: Size?) -> Bool {
+  (if first is some(day) { day < evenings.size and evenings[day].depth(cell) == 0 } else { true })
+    and every day in 0..(first else evenings.size) { evenings[day].depth(cell) > 0 }
+}
 
 pub fn Year.run(dig: Dig, fences: [Fence]) -> Year {
   // The year begins with the dig's own sand, and each evening's count of slabs goes back to that.
@@ -104,20 +115,31 @@ pub fn Year.is_discovered(self, room: Size, day: Size) -> Bool {
 }
 
 pub fn Year.is_glimpsed(self, cell: Cell, day: Size) -> Bool {
+  claim result
+    == any evening in 0..min(day + 1, @evenings.size) { @evenings[evening].depth(cell) == 0 }
+
   @glimpses[cell] is some(seen_on) and seen_on <= day
 }
 
 pub fn Year.rooms_found(self, day: Size) -> Size {
+  claim result == range_list(0, @discoveries.size).count(room => @is_discovered(room, day))
+
   @discoveries.count(discovery => discovery is some(found_on) and found_on <= day)
 }
 
 pub fn slabs_on(desert: Desert, area: Area) -> Int { area.cells().sum(cell => desert.depth(cell)) }
 
 fn is_burying_camp(desert: Desert, dig: Dig) -> Bool {
+  claim result
+    == (dig.camp.cells().sum(cell => desert.depth(cell)) >= 10 * dig.camp.width * dig.camp.height)
+
   slabs_on(desert, dig.camp) >= burial_depth * dig.camp.size()
 }
 
 fn first_bare_evenings(evenings: [Desert]) -> List<Size?> {
+  claim result.size == cell_count
+  claim every cell: Cell { is_first_bare(evenings, cell, result[cell]) }
+
   var glimpses = List<Size?>.filled(cell_count, none)
   for day, desert in reverse evenings {
     for cell in 0..cell_count {
