@@ -1,6 +1,6 @@
 // One straight reed fence.
 import json { Json }
-import ./grid { Area, Cell, Spot, cell_at, cell_count }
+import ./grid { Area, Cell, Spot, cell_at, cell_count, column_of, row_of }
 
 // A fence stands this many slabs above the sand that it's planted in.
 pub const fence_height = 12
@@ -13,8 +13,9 @@ pub Fence is Json
 
 // The meters of reed that it takes, which is its length rounded up.
 pub fn Fence.length(self) -> Size {
-  claim result * result >= @length_squared()
-  claim result == 0 or (result - 1) * (result - 1) < @length_squared()
+  spec squared = (@to.x - @from.x) * (@to.x - @from.x) + (@to.y - @from.y) * (@to.y - @from.y)
+  claim result * result >= squared
+  claim result == 0 or (result - 1) * (result - 1) < squared
 
   var meters = 0
   while meters * meters < @length_squared() { meters += 1 }
@@ -28,15 +29,31 @@ fn Fence.length_squared(self) -> Int {
 
 // Each cell shares a side with the one before it, so a slanting wind finds no gap between corners.
 pub fn Fence.cells(self) -> List<Cell> {
+  // They run from one end to the other, by a shortest way that leaves no gap.
+  claim result.size == steps_apart(@from.cell(), @to.cell()) + 1
+  claim result[0] == @from.cell() and result[result.size - 1] == @to.cell()
+  claim every i in 1..result.size { steps_apart(result[i - 1], result[i]) == 1 }
+
   (across, down) = ((@to.x - @from.x).abs(), (@to.y - @from.y).abs())
   var x = @from.x, y = @from.y, cells: List<Cell> = [@from.cell()]
-  for _ in 0..across + down {
+  for step in 0..across + down {
+    invariant min(@from.x, @to.x) <= x <= max(@from.x, @to.x)
+    invariant min(@from.y, @to.y) <= y <= max(@from.y, @to.y)
+    invariant (x - @from.x).abs() + (y - @from.y).abs() == step
+    invariant cells.size == step + 1 and cells[step] == cell_at(x, y)
+    invariant every i in 1..cells.size { steps_apart(cells[i - 1], cells[i]) == 1 }
+
     lags_across = (2 * (x - @from.x).abs() + 1) * down < (2 * (y - @from.y).abs() + 1) * across
+    prove if lags_across { x != @to.x } else { y != @to.y }
     if lags_across { x += (@to.x - x).clamp(-1, 1) } else { y += (@to.y - y).clamp(-1, 1) }
     cells.push(cell_at(x, y))
   }
 
   cells
+}
+
+spec fn steps_apart(a: Cell, b: Cell) -> Int {
+  (column_of(a) - column_of(b)).abs() + (row_of(a) - row_of(b)).abs()
 }
 
 // A slanting fence's cells depend a little on which end is first, so this puts its ends in a
@@ -53,7 +70,11 @@ pub fn Fence.point_at(self, share: F64) -> (F64, F64) {
   (x + share * F64(@to.x - @from.x), y + share * F64(@to.y - @from.y))
 }
 
-pub fn Fence.crosses(self, area: Area) -> Bool { @cells().any(cell => area.has(cell)) }
+pub fn Fence.crosses(self, area: Area) -> Bool {
+  claim result == any cell: Cell { area.has(cell) and @cells().has(cell) }
+
+  @cells().any(cell => area.has(cell))
+}
 
 // Pulls the far end in until the fence takes no more than so many meters.
 pub fn Fence.cut_to(self, meters: Size) -> Fence {
@@ -83,13 +104,32 @@ pub fn Fence.shifted(self, dx: Int, dy: Int) -> Fence {
 pub fn tops_of(fences: [Fence], depths: [u8]) -> List<u8> {
   require depths.size == cell_count
   claim result.size == cell_count
+  claim every cell: Cell {
+    result[cell] == if is_fenced(fences, cell) { depths[cell] + fence_height } else { 0 }
+  }
 
   var tops = List.filled(cell_count, u8(0))
-  for fence in fences {
-    for cell in fence.cells() { tops[cell] = depths[cell] + fence_height }
+  for at, fence in fences {
+    invariant every spot: Cell {
+      tops[spot] == if is_fenced(fences[..at], spot) { depths[spot] + fence_height } else { 0 }
+    }
+
+    cells = fence.cells()
+    for done, cell in cells {
+      invariant every spot: Cell {
+        is_planted = is_fenced(fences[..at], spot) or cells[..done].has(spot)
+        tops[spot] == if is_planted { depths[spot] + fence_height } else { 0 }
+      }
+
+      tops[cell] = depths[cell] + fence_height
+    }
   }
 
   tops
+}
+
+spec fn is_fenced(fences: [Fence], cell: Cell) -> Bool {
+  any fence in fences { fence.cells().has(cell) }
 }
 
 pub fn between(x1: Int, y1: Int, x2: Int, y2: Int) -> Fence {

@@ -17,12 +17,24 @@ pub type Plan {
 
 // Leaves out any of the fences that are refused, since saved ones may have been tampered with.
 pub fn Plan.new(cartload: Size, camp: Area, fences: [Fence] = []) -> Plan {
+  claim result.cartload == cartload and result.camp == camp
+  claim every fence in result.fences { fences.has(fence) }
+
+  // A plan that breaks no rule comes back whole.
+  spec is_fair = fences.sum(fence => fence.length()) <= cartload
+    and fences.all(fence => fence.length() >= shortest_fence and not fence.crosses(camp))
+  claim if is_fair { result.fences == fences }
+
   var plan = Plan { cartload, camp, fences: [] }
   for fence in fences { _ = plan.add(fence) }
   plan
 }
 
-pub fn Plan.reed_left(self) -> Size { @cartload - @fences.sum(fence => fence.length()) }
+pub fn Plan.reed_left(self) -> Size {
+  claim result + @fences.sum(fence => fence.length()) == @cartload
+
+  @cartload - @fences.sum(fence => fence.length())
+}
 
 pub fn Plan.refusal(self, fence: Fence) -> Refusal? {
   if fence.length() > @reed_left() { return :not_enough_reed }
@@ -35,6 +47,7 @@ pub fn Plan.add(edit self, fence: Fence) -> Refusal? {
   spec fits = shortest_fence <= fence.length() <= old @reed_left() and not fence.crosses(old @camp)
   claim (result is none) == fits
   claim @fences == if fits { old @fences + [fence] } else { old @fences }
+  claim @cartload == old @cartload and @camp == old @camp
 
   refusal = @refusal(fence)
   if refusal is none { @fences.push(fence) }
@@ -44,6 +57,8 @@ pub fn Plan.add(edit self, fence: Fence) -> Refusal? {
 pub fn Plan.remove(edit self, index: Size) {
   require index < @fences.size
   claim @reed_left() == old @reed_left() + (old @fences)[index].length()
+  claim @fences == (old @fences).without(index)
+  claim @cartload == old @cartload and @camp == old @camp
 
   _ = @fences.remove(index)
 }

@@ -37,6 +37,11 @@ pub fn Climate.luck_on(self, day: Day) -> u32 {
 }
 
 pub fn Climate.wind_on(self, day: Day) -> Wind {
+  // It's never far from its season's, and each season has 90 days.
+  spec seasonal = @winds[max(day - 1, 0) / 90]
+  claim result.heading.is_close_to(seasonal.heading)
+  claim (result.strength - seasonal.strength).abs() <= 12
+
   usual = @prevailing(season_of(day))
   var dice = Dice(~@seed, day)
   heading = veer(usual.heading, veering_chance, edit dice)
