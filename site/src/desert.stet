@@ -13,6 +13,9 @@ const steepest_step = 2
 // The desert beyond the border feeds each cell on the upwind edge until it's this deep.
 const depth_beyond_border = 5
 
+// A loose bound, which shows that the counts of slabs can't overflow in a year.
+pub const most_blown_in_a_day = depth_beyond_border * cell_count
+
 // Depths are kept in bytes, so the wind leaves a slab where it is if it would land on a pile this
 // tall. That's some ten times the tallest dune that any plan has been seen to raise.
 const tallest_pile = 255
@@ -79,6 +82,7 @@ pub fn Desert.on_map(self) -> Int {
 pub fn Desert.pass_day(edit self, wind: Wind, fence_tops: [u8], luck: u32) {
   require fence_tops.size == cell_count
   claim @first_counts() == old @first_counts()
+  claim @other_sand.blown_in <= old @other_sand.blown_in + most_blown_in_a_day
 
   spec dawn = Terrain { depths: old @depths(), fence_tops }
   spec sheltered = find_shelter(dawn, wind.heading)
@@ -156,11 +160,13 @@ fn Desert.blow(edit self, wind: Wind, dawn: Terrain, luck: u32) {
   // A slab that lands on bare ground stays there, so it can't come and go unseen between evenings.
   claim before Desert.move_slab(_, from, _, _) { dawn.depths[from] > 0 }
   claim @first_counts() == old @first_counts()
+  claim @other_sand.blown_in <= old @other_sand.blown_in + most_blown_in_a_day
 
   sheltered = find_shelter(dawn, wind.heading)
   air = Air { heading: wind.heading, depths: dawn.depths, sheltered }
   for cell in 0..cell_count {
     invariant @first_counts() == old @first_counts()
+    invariant @other_sand.blown_in <= old @other_sand.blown_in + depth_beyond_border * cell
     invariant every other: Cell {
       @depth(other)
         >= dawn.depths[other] - (if other < cell and not sheltered[other] { 1 } else { 0 })
@@ -190,6 +196,7 @@ spec fn can_blow_in(sheltered: [Bool], heading: Heading, landing: Cell?) -> Bool
 fn Desert.feed_edge(edit self, cell: Cell, wind: Wind, air: Air, edit dice: Dice) {
   claim every other: Cell { @depth(other) >= old @depth(other) }
   claim @first_counts() == old @first_counts()
+  claim @other_sand.blown_in <= old @other_sand.blown_in + depth_beyond_border
 
   x = column_of(cell) - wind.heading.dx
   y = row_of(cell) - wind.heading.dy
@@ -216,6 +223,7 @@ fn Desert.settle(edit self, luck: u32) {
 
   claim every cell: Cell { @keeps_cover(old self, cell) }
   claim @first_counts() == old @first_counts()
+  claim @other_sand.blown_in == old @other_sand.blown_in
 
   for turn in 0..2 * cell_count {
     invariant every cell: Cell {

@@ -8,6 +8,7 @@ pub type Sand {
   pub readonly blown_out: Int = 0,
 }
   claim @depths.size == cell_count
+  claim 0 <= @at_start <= 255 * cell_count and @blown_in >= 0 and @blown_out >= 0
   // Every slab is on the map, or was counted as it left.
   claim slabs_in(@depths) + @blown_out == @at_start + @blown_in
 

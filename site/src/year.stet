@@ -1,5 +1,5 @@
 // A whole year of winds, worked out at once so that the page can replay it from any day.
-import ./desert { Desert }
+import ./desert { Desert, most_blown_in_a_day }
 import ./dig { Dig }
 import ./discovery { discovery_day, stayed_bare }
 import ./fence { Fence, tops_of }
@@ -33,6 +33,10 @@ spec fn is_first_bare(evenings: [Desert], cell: Cell, first: Size?) -> Bool {
 }
 
 pub fn Year.run(dig: Dig, fences: [Fence]) -> Year {
+  // Any fences on any dig give a year.
+  claim never panics
+  claim terminates
+
   // The year begins with the dig's own sand, and each evening's count of slabs goes back to that.
   claim result.evenings[0] == Desert(dig.first_depths(), dig.city)
   claim every desert in result.evenings {
@@ -73,6 +77,7 @@ pub fn Year.run(dig: Dig, fences: [Fence]) -> Year {
   var evenings: List<Desert> = [desert]
   for day in 1..days_in_year + 1 {
     invariant evenings.size == day and evenings[day - 1] == desert
+    invariant desert.other_sand.blown_in <= (day - 1) * most_blown_in_a_day
     invariant every past in 1..day {
       is_days_work(evenings[past - 1], evenings[past], dig.climate, fence_tops, past)
     }
