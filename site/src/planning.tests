@@ -110,3 +110,38 @@ test "a second finger is ignored, and a touch that the browser cancels plants no
   tab.cancel_touch()
   expect cart(tab) == "50 of 50 m" and fence_list(tab) == []
 }
+
+test "each arrow moves the cursor its own way, and it stops at the map's edge" {
+  tab = open_tab("/")
+  tab.focus(css(".fencing"))
+  for (keys, place) in [
+    ("right", "21 m east, 10 m south"),
+    ("shift+left", "16 m east, 10 m south"),
+    ("down", "16 m east, 11 m south"),
+    ("shift+up shift+up", "16 m east, 1 m south"),
+    ("shift+up", "16 m east, 0 m south"),
+  ] {
+    for key in keys.words() { tab.press(key) }
+    expect tab.texts(css(".cursor")) == [place]
+  }
+}
+
+test "Undo drops the fence in hand, since it may be the one that's undone" {
+  tab = open_tab("/")
+  drag(tab, 10, 10, 10, 15)
+  point_at_cell(tab, 10, 15)
+  tab.pointer_down()
+  point_at_cell(tab, 10, 30)
+  expect cart(tab) == "30 of 50 m"
+  tab.press("ctrl+z")
+  tab.pointer_up()
+  expect fence_list(tab) == [] and cart(tab) == "50 of 50 m"
+}
+
+test "a right click picks nothing up" {
+  tab = open_tab("/")
+  tab.right_click(css(".fencing"))
+  expect not tab.is_visible("Drag out a fence at least 2 m long.")
+  tab.click(css(".fencing"))
+  expect tab.is_visible("Drag out a fence at least 2 m long.")
+}

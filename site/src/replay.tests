@@ -88,3 +88,24 @@ test "the diary gives the day's own wind, and a fence fades as it's buried" {
   expect inn.climate.wind_on(130).heading == :south_east
   expect tab.texts(css(".date p")) == ["Strong north-west wind"]
 }
+
+// The year is worked out from the fences as they were, and its score is saved with the plan's.
+test "nothing can change the fences while the wind is rising" {
+  set_time_limit(240s)
+  tab = open_tab("/")
+  drag(tab, 10, 10, 10, 15)
+  live_controls = css(".fencing, :is(.toolbar, .fences) button:not([inert] *)")
+  expect tab.count(live_controls) == 5
+  tab.click("Start the seasons")
+  expect tab.is_visible("The wind is rising…") and tab.count(live_controls) == 0
+}
+
+test "a fence that's still in hand when the seasons start is dropped" {
+  set_time_limit(240s)
+  tab = open_tab("/")
+  tab.focus(css(".fencing"))
+  for key in ["enter", "shift+down"] { tab.press(key) }
+  expect tab.texts(css(".reed-left")) == ["45 of 50 m"]
+  tab.press("s")
+  expect tab.texts(css(".reed-left")) == ["50 of 50 m"]
+}
