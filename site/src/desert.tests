@@ -88,3 +88,17 @@ test "a pile that's as tall as can be takes no more, from the map or from beyond
   walled.pass_day(Wind { heading: :east, strength: 100 }, no_fences, 1)
   expect walled.blown_in() > 0 and walled.depths().sum(depth => Int(depth)) == walled.on_map()
 }
+
+test "a pile is well mixed, so the city's sand leaves it in proportion" {
+  var mixed = sheet(3)
+  (inside, outside) = (cell_at(40, 20), cell_at(39, 20))
+  mixed.move_slab(inside, outside, 0)
+  var times_taken = 0
+  for pick in 0..400 {
+    var desert = copy mixed
+    desert.move_slab(outside, none, u32(pick))
+    times_taken += desert.city_sand.blown_out
+  }
+
+  expect times_taken == 100
+}

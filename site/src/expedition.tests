@@ -1,4 +1,4 @@
-import test_tabs { BrowserTab, css, open_blank_tab, open_tab, wait }
+import test_tabs { BrowserTab, TestColor, css, open_blank_tab, open_tab, wait }
 import ./digs/all { digs }
 import ./helpers { color_of, drag, run_to }
 
@@ -16,6 +16,10 @@ fn inn_stars(tab: BrowserTab) -> Text? {
 
 fn stars_by_dig(tab: BrowserTab) -> List<Int> {
   [1, 2, 3].map(place => tab.count(css("nav button:nth-child({place}) .earned")))
+}
+
+fn dune_colors(tab: BrowserTab) -> List<TestColor> {
+  [10, 30, 50, 70].map(x => color_of(tab, "#dunes", x, 5))
 }
 
 // The numbers of the rooms that are discovered, each with the day when it was.
@@ -40,6 +44,31 @@ test "each dig has its own map, fences and Undo, and a reload keeps the fences" 
   expect tab.texts(css("h2")) == ["Potters' Cross"] and fence_list(tab) == ["8 m"]
   tab.click(inn_button)
   expect fence_list(tab) == ["5 m"]
+}
+
+test "opening a dig redraws its dunes and its survey, though there are no fences to redraw" {
+  set_time_limit(240s)
+  tab = open_tab("/")
+  inn_dunes = dune_colors(tab)
+
+  // The inn's well house has a wall here, and the temple's library has one there.
+  expect color_of(tab, "#marks", 50, 30).a > 0 and color_of(tab, "#marks", 44, 16).a == 0
+  tab.click(temple_button)
+  expect color_of(tab, "#marks", 50, 30).a == 0 and color_of(tab, "#marks", 44, 16).a > 0
+  expect dune_colors(tab) != inn_dunes
+  tab.click(inn_button)
+  expect dune_colors(tab) == inn_dunes
+}
+
+test "choosing the dig that's open keeps its year, and going back to plan shows the dunes" {
+  set_time_limit(240s)
+  tab = open_tab("/")
+  run_to(tab, 20)
+  tab.click("Plan of the city")
+  tab.click(inn_button)
+  expect tab.texts(css("h2")) == ["Day 20"] and tab.count(css("#dunes")) == 0
+  tab.click("Change the fences")
+  expect tab.count(css("#dunes")) == 1
 }
 
 test "the potters' dig is planned, run and scored by its own terms" {

@@ -11,3 +11,9 @@ test "an area has just the cells that it lists" {
   area = Area { x: 3, y: 57, width: 5, height: 3 }
   for cell in 0..cell_count { expect area.has(cell) == area.cells().has(cell) }
 }
+
+test "a wind is named for where it comes from" (heading: Heading) {
+  from_pole = ["south", "", "north"][heading.dy + 1]
+  from_side = ["east", "", "west"][heading.dx + 1]
+  expect heading.source == [from_pole, from_side].filter(word => word != "").join("-")
+}

@@ -12,3 +12,6 @@ test "most days bring their season's wind, and the rest are close to it" (climat
 
   expect days_in_year / 2 < usual_days < days_in_year
 }
+
+expect [0, 34, 35, 54, 55, 69, 70, 100].map(strength => force_of(strength))
+  == ["Light", "Light", "Steady", "Steady", "Strong", "Strong", "Fierce", "Fierce"]

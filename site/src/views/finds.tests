@@ -1,11 +1,13 @@
 import test_tabs { TestColor, css, open_tab }
 import ../digs/inn { inn }
+import ../grid { cell_at }
 import ../helpers { color_of, run_to }
 import ../year { Year }
 
 with test_tabs
 
 const blank_paper = TestColor { r: 0xfb, g: 0xf5, b: 0xe6, a: 255 }
+const open_ground = TestColor { r: 0xe7, g: 0xd8, b: 0xb5, a: 255 }
 const wall = TestColor { r: 0x33, g: 0x24, b: 0x1a, a: 255 }
 const glimpsed_floor = TestColor { r: 0xe0, g: 0xa9, b: 0x7e, a: 255 }
 const discovered_floor = TestColor { r: 0x7d, g: 0xbd, b: 0xb0, a: 255 }
@@ -19,6 +21,7 @@ test "the plan starts blank, and gains what has been bare by the day on show" {
   expect tab.is_visible("0% of the city glimpsed")
   expect tab.is_visible("No room has been discovered, so there are no finds to list.")
   expect color_of(tab, "#site-plan", 46, 21) == blank_paper
+  expect color_of(tab, "#site-plan", 46, 17) == blank_paper
 
   // The stalls are discovered on day 110, and the strongroom is still deep in sand.
   tab.type("Day", "109")
@@ -35,4 +38,12 @@ test "the plan starts blank, and gains what has been bare by the day on show" {
   ever_bare = inn.city.cells().filter(cell => evenings.any(desert => desert.depth(cell) == 0))
   expect ever_bare.any(cell => evenings[360].depth(cell) > 0)
   expect tab.is_visible("{ever_bare.size * 100 / (29 * 26)}% of the city glimpsed")
+
+  // So does ground outside the city. These rows and columns miss the plan's ruled lines.
+  for x in 13..96 by 10 {
+    is_glimpsed = evenings.any(desert => desert.depth(cell_at(x, 15)) == 0)
+    expect color_of(tab, "#site-plan", x, 15) == if is_glimpsed { open_ground } else { blank_paper }
+  }
+
+  expect color_of(tab, "#site-plan", 53, 15) == open_ground
 }

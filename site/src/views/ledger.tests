@@ -1,5 +1,6 @@
 import test_tabs { BrowserTab, css, open_tab }
 import ../digs/inn { inn }
+import ../digs/temple { temple }
 import ../grid { Spot, cell_count }
 import ../helpers { color_of, run_to }
 import ../year { Year }
@@ -39,4 +40,27 @@ test "the ledger balances, and the dots are where the city's sand is" {
   heap = Spot.of_cell(traced.find_last_where(slabs => slabs >= 2) else panic("some has gathered"))
   expect color_of(tab, "#sand-map", heap.x, heap.y).b == 0xb8
   expect color_of(tab, "#sand-map", 5, 5).a == 0
+}
+
+// None of the inn's sand reaches its camp with the foreman's fence, but some of the temple's does.
+test "the city's sand is counted and colored by where it lies, even in the camp" {
+  set_time_limit(240s)
+  tab = open_tab("/")
+  tab.click(css("nav button:nth-child(3)"))
+  tab.click("Ask the foreman")
+  run_to(tab, 360)
+  tab.click("Where the sand went")
+  sand = Year.run(temple, temple.foremans_fences).evenings[360].city_sand
+  on_city = temple.city.cells().sum(cell => Int(sand.depths[cell]))
+  in_camp = temple.camp.cells().sum(cell => Int(sand.depths[cell]))
+  on_map = sand.depths.sum(slabs => Int(slabs))
+  expect in_camp > 0
+  expect figures(tab, ".whereabouts")
+    == [on_city, in_camp, on_map - on_city - in_camp, sand.at_start - on_map]
+
+  for (area, red) in [(temple.city, 0xc9), (temple.camp, 0xd6)] {
+    cell = area.cells().max_by(cell => sand.depths[cell]) else panic("it has cells")
+    spot = Spot.of_cell(cell)
+    expect color_of(tab, "#sand-map", spot.x, spot.y).r == red
+  }
 }
