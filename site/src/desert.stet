@@ -159,6 +159,7 @@ fn Desert.blow(edit self, wind: Wind, dawn: Terrain, luck: u32) {
 
   // A slab that lands on bare ground stays there, so it can't come and go unseen between evenings.
   claim before Desert.move_slab(_, from, _, _) { dawn.depths[from] > 0 }
+  claim before Desert.move_slab(_, from, to, _) { can_be_blown(dawn, wind.heading, from, to) }
   claim @first_counts() == old @first_counts()
   claim @other_sand.blown_in <= old @other_sand.blown_in + most_blown_in_a_day
 
@@ -222,6 +223,7 @@ fn Desert.settle(edit self, luck: u32) {
   }
 
   claim every cell: Cell { @keeps_cover(old self, cell) }
+  claim before Desert.move_slab(desert, from, to, _) { desert.can_slide(from, to) }
   claim @first_counts() == old @first_counts()
   claim @other_sand.blown_in == old @other_sand.blown_in
 
@@ -241,7 +243,7 @@ const sides: [Heading; 4] = [:east, :south, :west, :north]
 
 // Returns the lowest cell beside this one, if the drop to it is too steep. The roll breaks ties.
 fn Desert.slide_from(self, cell: Cell, roll: Size) -> Cell? {
-  claim if result is some(lower) { @depth(cell) - @depth(lower) > steepest_step }
+  claim result is none or @can_slide(cell, result)
 
   var lowest: Cell? = none, to_beat = @depth(cell) - steepest_step
   for turn in 0..4 {

@@ -38,6 +38,11 @@ pub fn discovery_day(evenings: [Desert], floor: Area, required: Size) -> Size? {
   for day, desert in evenings {
     invariant every evening in bare_since..day { has_no_sand(evenings[evening], floor) }
 
+    // The spell began just after an evening with sand, so no longer one has been missed.
+    invariant 0 <= bare_since <= day
+      and (bare_since == 0 or not has_no_sand(evenings[bare_since - 1], floor))
+      and every earlier in 0..day { not stayed_bare(evenings, floor, required, earlier) }
+
     if not is_bare(desert, floor) { bare_since = day + 1 }
     if day - bare_since >= required { return day }
   }
