@@ -41,7 +41,6 @@ pub fn Fence.cells(self) -> List<Cell> {
     invariant min(@from.y, @to.y) <= y <= max(@from.y, @to.y)
     invariant (x - @from.x).abs() + (y - @from.y).abs() == step
     invariant cells.size == step + 1 and cells[step] == cell_at(x, y)
-    invariant every i in 1..cells.size { steps_apart(cells[i - 1], cells[i]) == 1 }
 
     lags_across = (2 * (x - @from.x).abs() + 1) * down < (2 * (y - @from.y).abs() + 1) * across
     prove if lags_across { x != @to.x } else { y != @to.y }

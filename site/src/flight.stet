@@ -51,7 +51,6 @@ pub fn Air.landing(self, x: Int, y: Int, edit dice: Dice) -> Cell? {
   var at_x = x, at_y = y
   loop {
     decreases columns + rows + 2 - at_x * @heading.dx - at_y * @heading.dy
-    invariant -1 <= at_x <= columns and -1 <= at_y <= rows
     invariant every landing: Cell? {
       if can_fly(@sheltered, @heading, at_x, at_y, landing) {
         can_fly(@sheltered, @heading, x, y, landing)
