@@ -3,7 +3,7 @@
 A game in a web page. A city lies under the sand, and you have no shovels, only a survey of its walls and a cartload of reed fences. A fence traps sand and starves the ground behind it, so the wind digs there. Place your fences, start the seasons, and hope that the dunes you've raised don't walk onto your camp.
 
     stet run --watch    # serves it at http://127.0.0.1:8080
-    stet test           # the page tests need Chromium
+    stet test --scripts # the page tests and the script need Chromium
     stet prove
     stet release        # writes the site to site/dist
 
@@ -25,30 +25,57 @@ The brief, SPEC.md, gives the first three.
 - **A room is discovered only after its floor stays bare for the required days in a row,** which is 7, 10 or 14 by the dig. Every cell of the floor has to be bare from one evening to the next, and one slab starts the count again. A room stays discovered if it's buried later.
 - Fences can't take more reed than the cart holds, or cross the camp. They can't be moved once the year has begun, and they stop working where they're buried.
 - The camp is lost when its sand averages 10 slabs. That ends the year, and no room counts toward stars.
+- A pile holds at most 255 slabs, and the wind leaves a slab where it is if it would land on a full one. The tallest that a search of some 360 plans raised was 23.
 
 The walls are too low to shelter anything. Each pile is taken to be well mixed, so any of its slabs may be the one that moves. The desert beyond the border feeds sand to the upwind edge.
 
 ## What's proved
 
-- On every evening, the slabs on the map and those counted out add up to those at the start and those counted in (sand.stet, year.stet). The four figures for the city's sand add up to the whole of it (whereabouts.stet).
-- The shelter that's found is just what the rule above describes (shelter.stet). Given a day's wind and fences, no slab is lifted from a sheltered spot, and no spot loses more than one slab to the wind (desert.stet).
-- A room is discovered on the first day by which its floor has been bare for long enough, and otherwise never (discovery.stet, year.stet). The wind lifts nothing from ground that was bare at dawn, and a slide never uncovers ground, so a slab can't come and go between two evenings.
-- A plan never takes more reed than the cart holds, and has no fence with a cell in the camp. A fence that fits is never refused (plan.stet). Working out which cells a fence covers is only tested.
-- A year is marked as lost if the camp was buried on any of its evenings, and then it scores nothing (year.stet, findings.stet). Adding up the camp's sand is only tested.
+**The count of slabs** (sand, flight, desert, year, whereabouts)
+- A year begins with the dig's own sand. On every evening, the slabs on the map and those counted out add up to those at the start and those counted in.
+- A slab is counted out only if there's an unsheltered path downwind from where it rose to the border. It's counted in only if there's one from beyond the upwind border to where it ends up.
+- The four figures for the city's sand add up to the whole of it, and each counts the slabs that lie there.
 
-The proofs are about calls that finish. They don't rule out a panic.
+**Shelter** (shelter, fence, weather, desert, year)
+- The shelter that's found is just what the rule above describes.
+- Each slab that moves on the map is either blown downwind from a spot that was open and had sand at dawn, or slides to the next cell down a step of more than two slabs. The wind takes at most one slab a day from a spot.
+- Each evening of a year comes from the one before by those moves and the sand that blows in, under that day's wind and the fences that the year was given. On no day is a sheltered spot laid bare.
+- A day's wind is within an eighth of a circle of its season's. Fences stand on their own cells and nowhere else, and those run from end to end with no gap.
+
+**Rooms and the score** (discovery, year, findings, records)
+- A room is discovered on the first day by which its floor has been bare for the dig's required days, and otherwise never. The wind lifts nothing from ground that was bare at dawn, and a slide never uncovers ground, so a slab can't come and go between two evenings.
+- "Bare for N days" is the whole of the present spell. A cell counts as glimpsed from the first evening when it's bare, and 100% means every cell of the city.
+- A year ends on the first evening when the camp's sand averages 10 slabs, and is marked as lost just then. Otherwise it runs for all 360 days.
+- A lost year scores nothing, and any other scores the rooms discovered. Each star is earned just when the score reaches its target.
+- Entering a year or keeping fences changes one dig's record and no other's, and only a higher score replaces the best.
+
+**Plans** (plan)
+- A plan never takes more reed than its cart holds, and has no fence with a cell in its camp. A fence of 2 m or more that fits is never refused, and saved fences that break no rule all come back.
+
+**Working out a year never panics and always ends,** for any dig and any fences, unless memory runs out. That no pile outgrows its byte rests on a check before every landing, and not on how dunes behave.
+
+### Where the proofs stop
+
+- They say what the wind may do, and not that it does anything. A desert where nothing moved would meet them.
+- They take the dig and the fences as given. That the page passes the right ones, and shows the answers, is only tested.
+- Apart from working out a year, nothing is proved free of panics, and the other claims cover only the calls that finish.
+- They share a few small definitions with the code, which are only tested: a cell's depth, column and row, the map's bounds, which cells an area has, and the steps of the eight headings.
 
 ## What's only tested
 
-- That each day is given the right wind and fences, where slabs land, that a slab is counted out only when it reaches the border, and that fences build dunes and dig behind them.
-- That on each dig, doing nothing earns no star, the foreman's plan earns one, and three can be won.
-- All that the page shows and does. Page tests drive it by pointer, touch and keyboard, and read back its figures, its lists and pixels of its maps.
+- That the wind does move sand, and with what chances: where slabs land, how piles mix, and that fences build dunes and dig behind them.
+- That a fence's cells keep close to its line, and all of picking one up and dragging it.
+- Each dig's own numbers, such as its 7, 10 or 14 days. Doing nothing earns no star, the foreman's plan earns one, and three can be won.
+- All that the page shows and does, including that fences can't be changed once the year has begun. Page tests play all three digs by pointer, and plant fences by touch and keyboard too. They read back the page's figures, its lists and pixels of its maps.
+- That a year gets through a real worker, by test/built_site.py, which plays the temple on the built site.
+
+The message for a worker that can't be loaded has no test. A dig's targets and an area's bounds are checked as they're made, wherever that isn't proved.
 
 The dunes' shading is smoothed over nearby cells and days, so it's a picture and not a measurement. Which cells are bare comes from the day on show alone.
 
 ## The code
 
-It's all in site/src.
+The program is all in site/src.
 
 | Where | What |
 |-|-|
