@@ -38,7 +38,7 @@ The walls are too low to shelter anything. Each pile is taken to be well mixed, 
 
 **Shelter** (shelter, fence, weather, desert, year)
 - The shelter that's found is just what the rule above describes.
-- Each slab that moves on the map is either blown downwind from a spot that was open and had sand at dawn, or slides to the next cell down a step of more than two slabs. The wind takes at most one slab a day from a spot.
+- Each slab that moves on the map is either blown downwind from a spot that was open and had sand at dawn, or slides to the next cell down a step of more than two slabs. No spot loses more than one slab a day to the wind.
 - Each evening of a year comes from the one before by those moves and the sand that blows in, under that day's wind and the fences that the year was given. On no day is a sheltered spot laid bare.
 - A day's wind is within an eighth of a circle of its season's. Fences stand on their own cells and nowhere else, and those run from end to end with no gap.
 
@@ -57,6 +57,7 @@ The walls are too low to shelter anything. Each pile is taken to be well mixed, 
 ### Where the proofs stop
 
 - They say what the wind may do, and not that it does anything. A desert where nothing moved would meet them.
+- The claims about each slab's path are about `Sand.move` and `Sand.bring_in`, which are the only ways to change the sand. A third way would need its own.
 - They take the dig and the fences as given. That the page passes the right ones, and shows the answers, is only tested.
 - Apart from working out a year, nothing is proved free of panics, and the other claims cover only the calls that finish.
 - They share a few small definitions with the code, which are only tested: a cell's depth, column and row, the map's bounds, which cells an area has, and the steps of the eight headings.
