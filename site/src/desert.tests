@@ -57,6 +57,14 @@ test "sand comes in over the upwind border and leaves over the downwind one" {
   expect leaving.blown_out() == desert.blown_out() + rows
 }
 
+test "sand that swerves past the map is counted neither in nor out" {
+  // Every cell is fenced, so whatever comes over the map stays there.
+  var desert = sheet(0)
+  desert.pass_day(Wind { heading: :south_east, strength: 100 }, List.filled(cell_count, u8(12)), 1)
+  expect desert.on_map() > 0
+  expect (desert.blown_in(), desert.blown_out()) == (desert.on_map(), 0)
+}
+
 test "a fence builds a dune, and starves the ground behind its lee" {
   var desert = sheet(3)
   for day in 0..50 {
