@@ -1,7 +1,7 @@
 // The desert, and what one day's wind does to it. This follows Werner's slab model of dunes (1995):
 // the wind lifts slabs from open spots and drops them downwind, and then steep slopes slide.
 import ./dice { Dice }
-import ./flight { Air, can_fly }
+import ./flight { Air, can_fly, can_fly_in }
 import ./grid { Area, Cell, Heading, cell_at, cell_count, column_of, is_on_map, row_of }
 import ./sand { Sand }
 import ./shelter { Terrain, find_shelter, is_sheltered }
@@ -99,7 +99,8 @@ pub fn Desert.pass_day(edit self, wind: Wind, fence_tops: [u8], luck: u32) {
     if is_sheltered(dawn, wind.heading, cell) { @keeps_cover(old self, cell) }
   }
 
-  // A slab is only counted out if it flew to the border, and in if it flew from beyond it.
+  // A slab is only counted out if it flew to the border, and in if it flew onto the map from
+  // beyond it.
   claim before Sand.move(_, from, to) {
     if to is none {
       can_fly(sheltered, wind.heading, column_of(from), row_of(from), none)
@@ -189,7 +190,7 @@ spec fn can_blow_in(sheltered: [Bool], heading: Heading, landing: Cell?) -> Bool
 
   any edge: Cell {
     (x, y) = (column_of(edge) - heading.dx, row_of(edge) - heading.dy)
-    not is_on_map(x, y) and can_fly(sheltered, heading, x, y, landing)
+    can_fly_in(sheltered, heading, x, y, landing)
   }
 }
 

@@ -23,6 +23,23 @@ pub spec fn can_fly(sheltered: [Bool], heading: Heading, x: Int, y: Int, landing
   }
 }
 
+// The same, for a slab from beyond the border, which has to come over the map to count.
+pub spec fn can_fly_in(
+  sheltered: [Bool],
+  heading: Heading,
+  x: Int,
+  y: Int,
+  landing: Cell?,
+) -> Bool {
+  require sheltered.size == cell_count and -1 <= x <= columns and -1 <= y <= rows
+
+  not is_on_map(x, y) and any step: Heading {
+    step.is_close_to(heading)
+      and is_on_map(x + step.dx, y + step.dy)
+      and can_end_at(sheltered, heading, x + step.dx, y + step.dy, landing)
+  }
+}
+
 // The same, for a slab that has just come over (x, y), and may drop there.
 spec fn can_end_at(sheltered: [Bool], heading: Heading, x: Int, y: Int, landing: Cell?) -> Bool {
   require sheltered.size == cell_count
