@@ -205,7 +205,10 @@ fn Desert.feed_edge(edit self, cell: Cell, wind: Wind, air: Air, edit dice: Dice
   if is_on_map(x, y) { return }
   for _ in Int(air.depths[cell])..depth_beyond_border {
     if not dice.chance(wind.strength) { continue }
-    landing = air.landing(x, y, edit dice)
+
+    // A slab that swerves past the map never crosses its border.
+    entry = air.next_cell(x, y, edit dice) else continue
+    landing = air.landing_once_over(entry, edit dice)
     if @has_room_at(landing) { @other_sand.bring_in(landing) }
   }
 }

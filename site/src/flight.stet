@@ -1,6 +1,6 @@
 // How far a slab travels once it's in the air.
 import ./dice { Dice }
-import ./grid { Cell, Heading, cell_at, cell_count, columns, is_on_map, rows }
+import ./grid { Cell, Heading, cell_at, cell_count, column_of, columns, is_on_map, row_of, rows }
 import ./weather { veer }
 
 // Sand bounces off hard ground and sticks to other sand, which is why it gathers into dunes.
@@ -59,28 +59,36 @@ spec fn steps_left(heading: Heading, x: Int, y: Int) -> Int {
   if is_on_map(x, y) { columns + rows - x * heading.dx - y * heading.dy } else { 0 }
 }
 
-// Follows a slab downwind from (x, y), a cell at a time. It drops in the first shelter that it
-// meets, if it hasn't landed before. Returns none if it crosses the border.
+// Follows a slab downwind from (x, y). Returns none if it crosses the border.
 pub fn Air.landing(self, x: Int, y: Int, edit dice: Dice) -> Cell? {
   proved require -1 <= x <= columns and -1 <= y <= rows
   claim can_fly(@sheltered, @heading, x, y, result)
 
-  var at_x = x, at_y = y
+  @landing_once_over(try @next_cell(x, y, edit dice), edit dice)
+}
+
+// The cell that a slab comes over after (x, y), unless that step ends off the map.
+pub fn Air.next_cell(self, x: Int, y: Int, edit dice: Dice) -> Cell? {
+  step = veer(@heading, swerving_chance, edit dice)
+  if is_on_map(x + step.dx, y + step.dy) { cell_at(x + step.dx, y + step.dy) } else { none }
+}
+
+// Follows a slab that has just come over this cell. It drops in the first shelter that it meets, if
+// it hasn't landed before. Returns none if it crosses the border.
+pub fn Air.landing_once_over(self, first: Cell, edit dice: Dice) -> Cell? {
+  claim can_end_at(@sheltered, @heading, column_of(first), row_of(first), result)
+
+  var cell = first
   loop {
-    decreases columns + rows + 2 - at_x * @heading.dx - at_y * @heading.dy
+    decreases steps_left(@heading, column_of(cell), row_of(cell))
     invariant every landing: Cell? {
-      if can_fly(@sheltered, @heading, at_x, at_y, landing) {
-        can_fly(@sheltered, @heading, x, y, landing)
+      if can_end_at(@sheltered, @heading, column_of(cell), row_of(cell), landing) {
+        can_end_at(@sheltered, @heading, column_of(first), row_of(first), landing)
       }
     }
 
-    step = veer(@heading, swerving_chance, edit dice)
-    at_x += step.dx
-    at_y += step.dy
-    if not is_on_map(at_x, at_y) { return none }
-
-    cell = cell_at(at_x, at_y)
     chance = if @depths[cell] > 0 { chance_to_land_on_sand } else { chance_to_land_on_bare_ground }
     if @sheltered[cell] or dice.chance(chance) { return cell }
+    cell = try @next_cell(column_of(cell), row_of(cell), edit dice)
   }
 }

@@ -1,5 +1,3 @@
-import ./grid { column_of, row_of }
-
 const bare = List.filled(cell_count, u8(0))
 const sandy = List.filled(cell_count, u8(1))
 const open = List.filled(cell_count, false)
