@@ -198,6 +198,31 @@ test "two tabs keep each other's fences" {
   expect fence_list(first) == ["8 m"] and fence_list(second) == ["5 m"]
 }
 
+test "two tabs on one dig keep each other's fences, and Undo takes back none of the other's" {
+  set_time_limit(120s)
+  first = open_tab("/")
+  second = open_tab("/")
+  drag(first, 10, 10, 10, 18)
+  drag(second, 30, 10, 30, 15)
+  first.press("ctrl+z")
+  first.reload()
+  expect fence_list(first) == ["8 m", "5 m"]
+}
+
+// A tab that's frozen, or kept for the Back button, isn't told what the others save.
+test "a tab that missed another's fences shows them, and doesn't save over them" {
+  tab = open_tab("/")
+  theirs = `{"digs":{"inn":{"fences":[{"from":{"x":5,"y":5},"to":{"x":5,"y":9}}]}}}`
+  tab.store(:local, "expedition", theirs, is_heard: false)
+  drag(tab, 30, 10, 30, 15)
+  expect fence_list(tab) == ["4 m"] and tab.is_disabled("Undo")
+  expect tab.is_visible("Another tab had changed these fences. Here they are as it left them.")
+
+  drag(tab, 30, 10, 30, 15)
+  tab.reload()
+  expect fence_list(tab) == ["4 m", "5 m"]
+}
+
 test "saved fences that the cart couldn't supply are dropped" {
   tab = open_blank_tab()
   too_long = `{"from":{"x":0,"y":0},"to":{"x":90,"y":0}}`
