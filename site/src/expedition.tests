@@ -242,3 +242,69 @@ test "fences can still be planted when the browser won't save them" {
   drag(tab, 10, 10, 10, 15)
   expect fence_list(tab) == ["5 m"]
 }
+
+type Tab = first | second
+type Step = plant | remove_oldest | undo | redo | travel | reload
+
+// What one tab's player expects. A plan is the lengths of its fences.
+data Player { place: Int = 0, undone: List<List<Int>> = [], earlier: List<List<Int>> = [] }
+
+type Turns = List<(Tab, Step)> where it.size <= 6
+
+test "two tabs share each dig's plan, and each can undo only what it did last" (turns: Turns) {
+  set_time_limit(240s)
+  tabs: List<BrowserTab> = [open_tab("/"), open_tab("/")]
+  var players = [Player {}, Player {}], plans = [List<Int>(), List<Int>()], last_opened = 0
+  for turn, (who, step) in [(Tab.first, Step.plant)] + turns {
+    (tab, place) = (tabs[Int(who)], players[Int(who)].place)
+    before = copy plans[place]
+    edit player = players[Int(who)]
+    match step {
+      :plant => {
+        // Each fence has a length of its own, by which the list tells them apart.
+        drag(tab, 5 + 5 * turn, 2, 5 + 5 * turn, 4 + turn)
+        plans[place].push(2 + turn)
+      }
+      :remove_oldest => if before.first() is some(meters) {
+        tab.click("Remove fence 1, of {meters} m")
+        _ = plans[place].remove(0)
+      }
+      :undo => {
+        tab.press("ctrl+z")
+        if player.earlier.pop() is some(plan) {
+          player.undone.push(before)
+          plans[place] = plan
+        }
+      }
+      :redo => {
+        tab.press("ctrl+shift+z")
+        if player.undone.pop() is some(plan) {
+          player.earlier.push(before)
+          plans[place] = plan
+        }
+      }
+      :travel => {
+        last_opened = 1 - place
+        tab.click([inn_button, potters_button][last_opened])
+        player = Player { place: last_opened }
+      }
+      :reload => {
+        tab.reload()
+        player = Player { place: last_opened }
+      }
+    }
+
+    if plans[place] != before {
+      if step is :plant | :remove_oldest {
+        player = Player { place, earlier: player.earlier + [before] }
+      }
+
+      if players[1 - Int(who)].place == place { players[1 - Int(who)] = Player { place } }
+    }
+
+    for i, shown in tabs {
+      expect fence_list(shown) == plans[players[i].place].map(meters => "{meters} m")
+      expect shown.is_disabled("Undo") == players[i].earlier.is_empty()
+    }
+  }
+}
