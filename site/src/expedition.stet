@@ -10,6 +10,7 @@ live saved = storage.slot("expedition", Records {})
 
 pub var dig = digs.first_where(it => it.id == @saved.value.last_opened) else digs[0]
 pub live first_desert = Desert(@dig.first_depths(), @dig.city)
+pub live saved_fences = record_for(@dig.id).fences
 
 pub fn record_for(id: Str) -> Record { @saved.value.for_dig(id) }
 
@@ -18,9 +19,10 @@ pub fn open(chosen: Dig) {
   @saved.change(it => it.last_opened = chosen.id)
 }
 
-pub fn save_fences(fences: [Fence]) {
-  id = @dig.id
-  @saved.change(it => it.keep_fences(id, fences))
+// Returns false, and saves nothing, if another tab has changed them without this one hearing.
+pub fn save_fences(fences: [Fence]) -> Bool {
+  (id, seen) = (@dig.id, @saved_fences)
+  @saved.change(it => it.keep_fences(id, seen, fences))
 }
 
 pub fn save_score(score: Size, fences: [Fence]) {

@@ -1,3 +1,4 @@
+import random
 import test_tabs { BrowserTab, TestColor, css, open_blank_tab, open_tab, wait }
 import ./digs/all { digs }
 import ./helpers { color_of, drag, run_to }
@@ -223,6 +224,36 @@ test "a tab that missed another's fences shows them, and doesn't save over them"
   expect fence_list(tab) == ["4 m", "5 m"]
 }
 
+test "a year keeps its own fences, on the map and in the record, if another tab changes the plan" {
+  set_time_limit(240s)
+  first = open_tab("/")
+  first.click("Ask the foreman")
+  run_to(first, 0)
+  second = open_tab("/")
+  second.click("Clear")
+  drag(second, 10, 10, 10, 15)
+  first.type("Day", "1")
+  expect color_of(first, "#marks", 24, 22).a == 255 and color_of(first, "#marks", 10, 12).a == 0
+
+  first.click("Skip to the end")
+  first.click("Change the fences")
+  expect fence_list(first) == ["5 m"]
+  first.click("Put those fences back")
+  expect fence_list(first) == ["16 m"]
+}
+
+test "another tab's change drops the fence in hand, which may be one that it removed" {
+  set_time_limit(120s)
+  tab = open_tab("/")
+  drag(tab, 10, 10, 10, 15)
+  tab.press("enter")
+  tab.press("shift+down")
+  expect tab.texts(css(".reed-left")) == ["40 of 50 m"]
+  tab.store(:local, "expedition", "\{}")
+  tab.press("shift+down")
+  expect fence_list(tab) == [] and tab.texts(css(".reed-left")) == ["50 of 50 m"]
+}
+
 test "saved fences that the cart couldn't supply are dropped" {
   tab = open_blank_tab()
   too_long = `{"from":{"x":0,"y":0},"to":{"x":90,"y":0}}`
@@ -234,6 +265,8 @@ test "saved fences that the cart couldn't supply are dropped" {
   )
   tab.visit("/")
   expect fence_list(tab) == ["4 m"]
+  drag(tab, 10, 10, 10, 15)
+  expect fence_list(tab) == ["4 m", "5 m"]
 }
 
 test "fences can still be planted when the browser won't save them" {
@@ -241,6 +274,10 @@ test "fences can still be planted when the browser won't save them" {
   tab.set_storage_full(true)
   drag(tab, 10, 10, 10, 15)
   expect fence_list(tab) == ["5 m"]
+  drag(tab, 20, 10, 20, 16)
+  tab.click(potters_button)
+  tab.click(inn_button)
+  expect fence_list(tab) == ["5 m", "6 m"]
 }
 
 type Tab = first | second
@@ -249,21 +286,30 @@ type Step = plant | remove_oldest | undo | redo | travel | reload
 // What one tab's player expects. A plan is the lengths of its fences.
 data Player { place: Int = 0, undone: List<List<Int>> = [], earlier: List<List<Int>> = [] }
 
-type Turns = List<(Tab, Step)> where it.size <= 6
+// Each tab takes every step twice, and plants twice more, in an order that's drawn from the seed.
+fn shuffled_turns(seed: Int) -> List<(Tab, Step)> {
+  var steps: List<Step> = [:plant, :plant], rng = random.new(seed)
+  for _ in 0..2 { steps.extend(Step.all) }
+  var turns = steps.flat_map(step => Tab.all.map(who => (who, step)))
+  rng.shuffle(edit turns)
+  turns
+}
 
-test "two tabs share each dig's plan, and each can undo only what it did last" (turns: Turns) {
+test "two tabs share each dig's plan, and each can undo only what it did last" {
   set_time_limit(240s)
   tabs: List<BrowserTab> = [open_tab("/"), open_tab("/")]
   var players = [Player {}, Player {}], plans = [List<Int>(), List<Int>()], last_opened = 0
-  for turn, (who, step) in [(Tab.first, Step.plant)] + turns {
+  var planted = 0
+  for (who, step) in shuffled_turns(each(0..4)) {
     (tab, place) = (tabs[Int(who)], players[Int(who)].place)
     before = copy plans[place]
     edit player = players[Int(who)]
     match step {
       :plant => {
         // Each fence has a length of its own, by which the list tells them apart.
-        drag(tab, 5 + 5 * turn, 2, 5 + 5 * turn, 4 + turn)
-        plans[place].push(2 + turn)
+        drag(tab, 5 + 5 * planted, 2, 5 + 5 * planted, 4 + planted)
+        plans[place].push(2 + planted)
+        planted += 1
       }
       :remove_oldest => if before.first() is some(meters) {
         tab.click("Remove fence 1, of {meters} m")

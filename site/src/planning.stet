@@ -17,14 +17,20 @@ pub live reed_left = @plan.cartload - @fences.sum(fence => fence.length())
 
 fn saved_plan() -> Plan {
   dig = expedition.dig
-  Plan(dig.cartload, dig.camp, fences: expedition.record_for(dig.id).fences)
+  Plan(dig.cartload, dig.camp, fences: expedition.saved_fences)
 }
 
-// Takes up the plan for the dig that has just been opened.
+// Takes up the open dig's saved plan. Undo starts afresh, or it could erase another tab's work.
 pub fn load() {
   @draft = none
   @history.clear()
   @plan = saved_plan()
+}
+
+task follow_other_tabs {
+  restart on expedition.saved_fences
+
+  if saved_plan() != @plan { load() }
 }
 
 pub fn pick_up(spot: Spot, reach: Size) { @draft = Draft(@plan, spot, reach: reach) }
@@ -78,5 +84,8 @@ pub fn redo_change() {
 // A change of plan empties the hand, since a draft refers to the plan that it came from.
 fn finish_change() {
   @draft = none
-  expedition.save_fences(@plan.fences)
+  if not expedition.save_fences(@plan.fences) {
+    load()
+    toasts.show("Another tab had changed these fences. Here they are as it left them.", kind: :info)
+  }
 }

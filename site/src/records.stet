@@ -11,14 +11,18 @@ pub Records is Json
 
 pub fn Records.for_dig(self, id: Str) -> Record { @digs.get(id) else Record {} }
 
-// Keeping one dig's fences changes neither its best year nor any other dig's record.
-pub fn Records.keep_fences(edit self, id: Str, fences: [Fence]) {
+// Keeping one dig's fences changes neither its best year nor any other dig's record. It only
+// replaces fences that the player has seen, and returns false if others have been saved since.
+pub fn Records.keep_fences(edit self, id: Str, seen: [Fence], fences: [Fence]) -> Bool {
   spec was = old @for_dig(id)
-  claim @for_dig(id).fences == fences
+  claim result == (was.fences == seen)
+  claim @for_dig(id).fences == if result { fences } else { was.fences }
   claim @for_dig(id).best_score == was.best_score and @for_dig(id).best_fences == was.best_fences
   claim every other: Text { other == id or @digs.get(other) == (old @digs).get(other) }
 
+  if @for_dig(id).fences != seen { return false }
   @digs.get_or_insert(id, Record {}).fences = fences
+  true
 }
 
 // A year counts for its own dig alone, and only replaces a worse one.

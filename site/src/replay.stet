@@ -36,6 +36,9 @@ pub live season = if @year is none { @season_in_planning } else { season_of(@day
 pub live prevailing_wind = expedition.dig.climate.prevailing(@season)
 pub live rooms_found = @year?.rooms_found(@day) else 0
 
+// A year keeps the fences that it was run with, even if another tab changes the plan meanwhile.
+pub live fences_shown = if @year is some(year) { year.fences } else { planning.fences }
+
 pub live progress = List.filled_by(expedition.dig.rooms.size, room => {
   if @year is some(year) { progress_of(expedition.dig, year, room, @day) } else { Progress.unseen }
 })
@@ -113,5 +116,5 @@ task play {
 task keep_score {
   run while @is_over
 
-  if @year is some(year) { expedition.save_score(score(year), planning.plan.fences) }
+  if @year is some(year) { expedition.save_score(score(year), year.fences) }
 }

@@ -89,7 +89,7 @@ test "the diary gives the day's own wind, and a fence fades as it's buried" {
   expect tab.texts(css(".date p")) == ["Strong north-west wind"]
 }
 
-// The year is worked out from the fences as they were, and its score is saved with the plan's.
+// The year is worked out from the fences as they were, so a change wouldn't be in it.
 test "nothing can change the fences while the wind is rising" {
   set_time_limit(240s)
   tab = open_tab("/")

@@ -11,6 +11,7 @@ import ./weather { Climate, Day, days_in_year }
 pub const burial_depth = 10
 
 pub type Year {
+  pub readonly fences: List<Fence>,
   // evenings[n] is the desert at the end of day n. They stop early if the camp is buried.
   pub readonly evenings: List<Desert>,
   pub readonly is_camp_buried: Bool,
@@ -36,6 +37,8 @@ pub fn Year.run(dig: Dig, fences: [Fence]) -> Year {
   // Any fences on any dig give a year.
   claim never panics
   claim terminates
+
+  claim result.fences == fences
 
   // The year begins with the dig's own sand, and each evening's count of slabs goes back to that.
   claim result.evenings[0] == Desert(dig.first_depths(), dig.city)
@@ -88,6 +91,7 @@ pub fn Year.run(dig: Dig, fences: [Fence]) -> Year {
   }
 
   Year {
+    fences,
     is_camp_buried: is_burying_camp(desert, dig),
     discoveries: dig.rooms.map(room => discovery_day(evenings, room.floor, dig.days_required)),
     glimpses: first_bare_evenings(evenings),

@@ -9,7 +9,6 @@ import ../paint/pen { Pen, fresh_pen }
 import ../paint/ruins
 import ../paint/sand_map
 import ../paint/site_plan
-import ../planning
 import ../replay
 import ../shelter { Terrain, lee_of_fences }
 
@@ -70,7 +69,7 @@ pub view Marks() {
   live walls = expedition.dig.walls()
 
   task paint {
-    restart on expedition.dig.id, planning.fences, replay.day, replay.season, replay.is_planning
+    restart on expedition.dig.id, replay.fences_shown, replay.day, replay.season, replay.is_planning
 
     await next_draw()
     pen = fresh_pen(document.element("canvas#marks")) else return
@@ -95,13 +94,13 @@ pub view Marks() {
 
 fn paint_fences(pen: Pen) {
   depths = expedition.first_desert.depths()
-  terrain = Terrain { fence_tops: tops_of(planning.fences, depths), depths }
+  terrain = Terrain { fence_tops: tops_of(replay.fences_shown, depths), depths }
   if replay.is_planning {
     marks.paint_lee(pen, lee_of_fences(terrain, replay.prevailing_wind.heading))
   }
 
   desert = replay.evening()
-  for fence in planning.fences {
+  for fence in replay.fences_shown {
     color = if fence.crosses(expedition.dig.camp) { "#c22f22" } else { "#3d2a14" }
     marks.paint_fence(pen, fence, terrain.fence_tops, desert, color)
     if replay.is_planning { marks.paint_handles(pen, fence, color) }
