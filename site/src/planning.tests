@@ -145,3 +145,11 @@ test "a right click picks nothing up" {
   tab.click(css(".fencing"))
   expect tab.is_visible("Drag out a fence at least 2 m long.")
 }
+
+test "Delete removes the fence in hand, and not one that it's held over" {
+  tab = open_tab("/")
+  drag(tab, 10, 10, 10, 18)
+  drag(tab, 20, 10, 20, 15)
+  for key in ["up", "up", "enter", "shift+left", "shift+left", "delete"] { tab.press(key) }
+  expect fence_list(tab) == ["8 m"]
+}
