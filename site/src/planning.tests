@@ -153,3 +153,19 @@ test "Delete removes the fence in hand, and not one that it's held over" {
   for key in ["up", "up", "enter", "shift+left", "shift+left", "delete"] { tab.press(key) }
   expect fence_list(tab) == ["8 m"]
 }
+
+test "whatever is in hand and wherever it's held, Delete removes that and no other" {
+  tab = open_tab("/")
+  drag(tab, 10, 10, 10, 18)
+  drag(tab, 20, 10, 20, 15)
+
+  // The hand takes one fence by its end, the other by its middle, or starts a new one.
+  (x, y, kept) = each((10, 10, "5 m"), (20, 13, "8 m"), (40, 5, "8 m, 5 m"))
+  point_at_cell(tab, x, y)
+  tab.pointer_down()
+  (over_x, over_y) = each((10, 14), (20, 12), (30, 14))
+  point_at_cell(tab, over_x, over_y)
+  tab.press("delete")
+  tab.pointer_up()
+  expect fence_list(tab).join(", ") == kept
+}
