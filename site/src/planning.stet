@@ -61,6 +61,12 @@ fn explain(refusal: Refusal, held: Draft) -> Text {
   }
 }
 
+// Removes the fence in hand, or else the one that would be picked up at this spot.
+pub fn discard(spot: Spot) {
+  held = @draft.take() else Draft(@plan, spot)
+  if held.replaces is some(index) { remove(index) }
+}
+
 pub fn remove(index: Size) {
   var rest = copy @plan.fences
   _ = rest.remove(index)

@@ -50,9 +50,7 @@ pub view Fencing() {
         planning.put_down()
       }
       "Escape" => planning.let_go()
-      "Delete" | "Backspace" => if fence_near(planning.plan, @cursor) is some(index) {
-        planning.remove(index)
-      }
+      "Delete" | "Backspace" => planning.discard(@cursor)
       else => return
     }
 
