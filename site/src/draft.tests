@@ -38,3 +38,16 @@ test "pressing a fence and letting go changes nothing" {
 test "a fence is the same whichever end it's drawn from" {
   expect dragged(70, 0, 75, 5) == dragged(75, 5, 70, 0)
 }
+
+test "a press on a fence takes that one, and not a newer one beside it" {
+  side_by_side = Plan(30, camp, fences: [between(10, 10, 10, 20), between(13, 10, 13, 20)])
+  expect Draft(side_by_side, Spot { x: 10, y: 15 }, reach: finger_reach).replaces == 0
+}
+
+test "a short fence that's held by its middle moves whole too" {
+  (meters, reach) = each((2, pointer_reach), (3, pointer_reach), (6, finger_reach))
+  short = Plan(30, camp, fences: [between(10, 10, 10, 10 + meters)])
+  var draft = Draft(short, Spot { x: 10, y: 10 + meters / 2 }, reach: reach)
+  draft.drag_to(Spot { x: 30, y: 10 + meters / 2 }, short)
+  expect draft.among(short) == [between(30, 10, 30, 10 + meters)]
+}
