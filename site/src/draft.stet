@@ -1,6 +1,6 @@
 // A fence that's in the player's hand. The plan doesn't change until it's put down.
 import ./fence { Fence }
-import ./grid { Spot }
+import ./grid { Spot, column_of, row_of }
 import ./plan { Plan, Refusal }
 
 // How close to a fence, in cells, a press has to be to pick it up.
@@ -15,6 +15,21 @@ pub data Draft { fence: Fence, grip: Grip, replaces: Size? }
 
 // Picks up the end or the middle of a fence at this spot, or else starts a new one.
 pub fn Draft.new(plan: Plan, spot: Spot, reach: Size = pointer_reach) -> Draft {
+  claim result.replaces == fence_near(plan, spot, reach: reach)
+
+  // However short a fence is, it can be taken by either end, or whole by its middle.
+  claim if result.replaces is some(taken) {
+    (from, to) = (plan.fences[taken].from, plan.fences[taken].to)
+    is_midway = (from.x + to.x - 2 * spot.x).abs() <= 1 and (from.y + to.y - 2 * spot.y).abs() <= 1
+    if spot == from or spot == to {
+      result.grip is :end and result.fence.to == spot
+    } else if is_midway {
+      result.grip is :whole(_, _)
+    } else {
+      true
+    }
+  }
+
   index = fence_near(plan, spot, reach: reach)
     else return Draft { fence: Fence { from: spot, to: spot }, grip: :end, replaces: none }
 
@@ -30,9 +45,28 @@ pub fn Draft.new(plan: Plan, spot: Spot, reach: Size = pointer_reach) -> Draft {
 
 // The last fence in the plan that's within reach of this spot.
 pub fn fence_near(plan: Plan, spot: Spot, reach: Size = pointer_reach) -> Size? {
+  // A fence that's within reach is never missed, nor passed over for one that's farther off.
+  claim every fence in plan.fences {
+    every steps in 0..=reach {
+      if comes_within(fence, steps, spot) {
+        result is some(index) and comes_within(plan.fences[index], steps, spot)
+      }
+    }
+  }
+
+  claim if result is some(index) {
+    index < plan.fences.size and comes_within(plan.fences[index], reach, spot)
+  }
+
   plan.fences.find_last_where(fence => {
     fence.cells().any(cell => steps_between(Spot.of_cell(cell), spot) <= reach)
   })
+}
+
+spec fn comes_within(fence: Fence, steps: Int, spot: Spot) -> Bool {
+  any cell in fence.cells() {
+    (column_of(cell) - spot.x).abs() <= steps and (row_of(cell) - spot.y).abs() <= steps
+  }
 }
 
 fn steps_between(a: Spot, b: Spot) -> Int { max((a.x - b.x).abs(), (a.y - b.y).abs()) }
