@@ -35,7 +35,10 @@ pub fn Draft.new(plan: Plan, spot: Spot, reach: Size = pointer_reach) -> Draft {
 
   fence = plan.fences[index]
   (to_start, to_end) = (steps_between(fence.from, spot), steps_between(fence.to, spot))
-  if min(to_start, to_end) > reach {
+  to_an_end = min(to_start, to_end)
+
+  // All of a short fence is within reach of an end, so the middle gets the presses nearest to it.
+  if to_an_end > reach or half_steps_to_middle(fence, spot) < 2 * to_an_end {
     return Draft { fence, grip: :whole(fence, spot), replaces: index }
   }
 
@@ -43,7 +46,7 @@ pub fn Draft.new(plan: Plan, spot: Spot, reach: Size = pointer_reach) -> Draft {
   Draft { fence: held, grip: :end, replaces: index }
 }
 
-// The last fence in the plan that's within reach of this spot.
+// The nearest fence that's within reach of this spot. A tie goes to the last in the plan.
 pub fn fence_near(plan: Plan, spot: Spot, reach: Size = pointer_reach) -> Size? {
   // A fence that's within reach is never missed, nor passed over for one that's farther off.
   claim every fence in plan.fences {
@@ -58,9 +61,15 @@ pub fn fence_near(plan: Plan, spot: Spot, reach: Size = pointer_reach) -> Size? 
     index < plan.fences.size and comes_within(plan.fences[index], reach, spot)
   }
 
-  plan.fences.find_last_where(fence => {
-    fence.cells().any(cell => steps_between(Spot.of_cell(cell), spot) <= reach)
-  })
+  for steps in 0..=reach {
+    found = plan.fences.find_last_where(fence => {
+      fence.cells().any(cell => steps_between(Spot.of_cell(cell), spot) <= steps)
+    })
+
+    if found is not none { return found }
+  }
+
+  none
 }
 
 spec fn comes_within(fence: Fence, steps: Int, spot: Spot) -> Bool {
@@ -70,6 +79,13 @@ spec fn comes_within(fence: Fence, steps: Int, spot: Spot) -> Bool {
 }
 
 fn steps_between(a: Spot, b: Spot) -> Int { max((a.x - b.x).abs(), (a.y - b.y).abs()) }
+
+fn half_steps_to_middle(fence: Fence, spot: Spot) -> Int {
+  max(
+    (fence.from.x + fence.to.x - 2 * spot.x).abs(),
+    (fence.from.y + fence.to.y - 2 * spot.y).abs(),
+  )
+}
 
 // A fence stops growing when the reed runs out.
 pub fn Draft.drag_to(edit self, spot: Spot, plan: Plan) {
