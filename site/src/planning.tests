@@ -169,3 +169,10 @@ test "whatever is in hand and wherever it's held, Delete removes that and no oth
   tab.pointer_up()
   expect fence_list(tab).join(", ") == kept
 }
+
+test "the last two meters of reed can be planted on a slant" {
+  tab = open_tab("/")
+  drag(tab, 5, 5, 53, 5)
+  drag(tab, 10, 20, 20, 25)
+  expect fence_list(tab) == ["48 m", "2 m"]
+}
