@@ -77,7 +77,7 @@ pub fn Fence.crosses(self, area: Area) -> Bool {
 
 // Pulls the far end in until the fence takes no more than so many meters.
 pub fn Fence.cut_to(self, meters: Size) -> Fence {
-  claim result.length() <= meters and result.from == @from
+  claim result.length() == min(@length(), meters) and result.from == @from
   claim if @length() <= meters { result == self }
 
   whole = @length()
