@@ -75,21 +75,39 @@ pub fn Fence.crosses(self, area: Area) -> Bool {
   @cells().any(cell => area.has(cell))
 }
 
-// Pulls the far end in until the fence takes no more than so many meters.
+// Pulls the far end in until the fence takes no more than so many meters. It goes back a cell at a
+// time, so the length never skips a meter.
 pub fn Fence.cut_to(self, meters: Size) -> Fence {
   claim result.length() == min(@length(), meters) and result.from == @from
   claim if @length() <= meters { result == self }
+  claim @cells().has(result.to.cell())
 
-  whole = @length()
-  if whole <= meters { return self }
-  for kept in reverse 1..whole {
-    x = @from.x + (@to.x - @from.x) * kept / whole
-    y = @from.y + (@to.y - @from.y) * kept / whole
-    shorter = Fence { from: @from, to: Spot.nearest(x, y) }
-    if shorter.length() <= meters { return shorter }
+  cells = @cells()
+  var cut = self, last = cells.size - 1
+  while cut.length() > meters {
+    invariant 0 <= last < cells.size and cut.from == @from and cut.to == Spot.of_cell(cells[last])
+    invariant cut == self or (@length() > meters and cut.length() >= meters)
+
+    spec longer = cut
+    last -= 1
+    cut.to = Spot.of_cell(cells[last])
+    proof one_step_adds_a_meter_at_most(
+      cut.to.x - @from.x,
+      cut.to.y - @from.y,
+      longer.to.x - cut.to.x,
+      longer.to.y - cut.to.y,
+      cut.length(),
+    )
   }
 
-  Fence { from: @from, to: @from }
+  cut
+}
+
+proof fn one_step_adds_a_meter_at_most(x: Int, y: Int, dx: Int, dy: Int, meters: Int) {
+  require dx.abs() + dy.abs() == 1 and meters >= 0 and x * x + y * y <= meters * meters
+  claim (x + dx) * (x + dx) + (y + dy) * (y + dy) <= (meters + 1) * (meters + 1)
+
+  prove x.abs() <= meters and y.abs() <= meters
 }
 
 // Slides the whole fence as far as it can go without leaving the map.
