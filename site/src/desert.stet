@@ -155,7 +155,8 @@ fn Desert.blow(edit self, wind: Wind, dawn: Terrain, luck: u32) {
 
   claim every cell: Cell { @depth(cell) >= old @depth(cell) - 1 }
 
-  // Nor is a slab lifted from a sheltered spot and then replaced by another.
+  // Nor is a slab lifted from a sheltered spot, or a second from any, and then replaced by another.
+  claim before Desert.move_slab(_, from, _, _) { Desert.move_slab(from: from) never called }
   claim before Desert.move_slab(_, from, _, _) { not is_sheltered(dawn, wind.heading, from) }
 
   // A slab that lands on bare ground stays there, so it can't come and go unseen between evenings.

@@ -22,7 +22,7 @@ pub fn Plan.new(cartload: Size, camp: Area, fences: [Fence] = []) -> Plan {
 
   // A plan that breaks no rule comes back whole.
   spec is_fair = fences.sum(fence => fence.length()) <= cartload
-    and fences.all(fence => fence.length() >= shortest_fence and not fence.crosses(camp))
+    and fences.all(fence => fence.length() >= 2 and not fence.crosses(camp))
   claim if is_fair { result.fences == fences }
 
   var plan = Plan { cartload, camp, fences: [] }
@@ -44,7 +44,7 @@ pub fn Plan.refusal(self, fence: Fence) -> Refusal? {
 
 // Adds the fence, or else says why it can't.
 pub fn Plan.add(edit self, fence: Fence) -> Refusal? {
-  spec fits = shortest_fence <= fence.length() <= old @reed_left() and not fence.crosses(old @camp)
+  spec fits = 2 <= fence.length() <= old @reed_left() and not fence.crosses(old @camp)
   claim (result is none) == fits
   claim @fences == if fits { old @fences + [fence] } else { old @fences }
   claim @cartload == old @cartload and @camp == old @camp
