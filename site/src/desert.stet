@@ -109,6 +109,9 @@ pub fn Desert.pass_day(edit self, wind: Wind, fence_tops: [u8], luck: u32) {
 
   claim before Sand.bring_in(_, to) { can_blow_in(sheltered, wind.heading, to) }
 
+  // Those calls account for every change, so there's no other way for sand to move or be counted.
+  claim @is_accounted_for(old self)
+
   // Nor can the count be started afresh.
   claim never uses Sand.new
 
@@ -123,6 +126,19 @@ pub fn Desert.next_evening(self, wind: Wind, fence_tops: [u8], luck: u32) -> Des
   var desert = self
   desert.pass_day(wind, fence_tops, luck)
   desert
+}
+
+// Whether every depth and both counts have changed by just what the calls so far have moved.
+spec fn Desert.is_accounted_for(self, earlier: Desert) -> Bool {
+  @blown_in() == earlier.blown_in() + Sand.bring_in.calls.size
+    and @blown_out() == earlier.blown_out() + slabs_sent_to(none)
+    and every cell: Cell {
+      @depth(cell) == earlier.depth(cell) + slabs_sent_to(cell) - Sand.move(from: cell).calls.size
+    }
+}
+
+spec fn slabs_sent_to(landing: Cell?) -> Int {
+  Sand.move(to: landing).calls.size + Sand.bring_in(to: landing).calls.size
 }
 
 spec fn can_be_blown(dawn: Terrain, heading: Heading, from: Cell, to: Cell?) -> Bool {
@@ -168,6 +184,7 @@ fn Desert.blow(edit self, wind: Wind, dawn: Terrain, luck: u32) {
   sheltered = find_shelter(dawn, wind.heading)
   air = Air { heading: wind.heading, depths: dawn.depths, sheltered }
   for cell in 0..cell_count {
+    invariant @is_accounted_for(old self)
     invariant @first_counts() == old @first_counts()
     invariant @other_sand.blown_in <= old @other_sand.blown_in + depth_beyond_border * cell
     invariant every other: Cell {
@@ -205,6 +222,8 @@ fn Desert.feed_edge(edit self, cell: Cell, wind: Wind, air: Air, edit dice: Dice
   y = row_of(cell) - wind.heading.dy
   if is_on_map(x, y) { return }
   for _ in Int(air.depths[cell])..depth_beyond_border {
+    invariant @is_accounted_for(old self)
+
     if not dice.chance(wind.strength) { continue }
 
     // A slab that swerves past the map never crosses its border.
@@ -233,6 +252,7 @@ fn Desert.settle(edit self, luck: u32) {
   claim @other_sand.blown_in == old @other_sand.blown_in
 
   for turn in 0..2 * cell_count {
+    invariant @is_accounted_for(old self)
     invariant every cell: Cell {
       passes = if turn > 2 * cell_count - 1 - cell { 2 } else if turn > cell { 1 } else { 0 }
       @depth(cell) >= old @depth(cell) - passes and @depth(cell) >= min(old @depth(cell), 2)
