@@ -2,6 +2,7 @@
 """Plays the largest dig on the built site, in Chromium.
 
 A page test has no real worker, so only this shows that a whole year gets into one and back.
+The worker's script is out of reach at first, so it also shows that the player can try again.
 """
 import functools
 import http.server
@@ -19,18 +20,24 @@ import threading
 PLAYER = """
 const texts = selector => [...document.querySelectorAll(selector)].map(node => node.textContent);
 
-async function button(label) {
+async function element(selector, label) {
   for (;;) {
-    const found = [...document.querySelectorAll("button")]
+    const found = [...document.querySelectorAll(selector)]
       .find(node => (node.ariaLabel ?? node.textContent).includes(label));
     if (found) return found;
     await new Promise(resolve => setTimeout(resolve, 10));
   }
 }
 
+const button = label => element("button", label);
+
 (await button("The Temple of Two Winds")).click();
 (await button("Ask the foreman")).click();
 await button("Remove fence 1");
+(await button("Start the seasons")).click();
+await element("[data-kind=error]", "The winds couldn't be loaded.");
+await fetch("/reconnect");
+
 const started = performance.now();
 (await button("Start the seasons")).click();
 const skip = await button("Skip to the end");
@@ -45,6 +52,7 @@ EXPECTED = [f"found on day {day}" for day in (287, 144, 339, 277)]
 
 site = pathlib.Path(os.environ["SITE"])
 reports = queue.Queue()
+reconnected = threading.Event()
 
 
 class Handler(http.server.SimpleHTTPRequestHandler):
@@ -54,6 +62,11 @@ class Handler(http.server.SimpleHTTPRequestHandler):
             self.reply("text/html", page + '<script type="module" src="/player.js"></script>')
         elif self.path == "/player.js":
             self.reply("text/javascript", PLAYER)
+        elif self.path == "/reconnect":
+            reconnected.set()
+            self.reply("text/plain", "")
+        elif "worker" in self.path and not reconnected.is_set():
+            self.send_error(503)
         else:
             super().do_GET()
 
@@ -89,6 +102,8 @@ def play(chromium):
         try:
             return reports.get(timeout=120)
         except queue.Empty:
+            if not reconnected.is_set():
+                sys.exit("the page didn't say that the winds couldn't be loaded")
             sys.exit("the year didn't reach its end")
         finally:
             os.killpg(browser.pid, signal.SIGKILL)
