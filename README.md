@@ -9,12 +9,20 @@ A game in a web page. A city lies under the sand, and you have no shovels, only 
 
 It's written in Stet, whose pages are experimental. It has only been tried in Chromium.
 
+## Questions for the owner
+
+The brief leaves these open.
+
+1. **Should a year count if the player leaves before its last day?** It doesn't now, so that the stars can't give the ending away. Someone who sees every room found and goes straight to the next dig gets no star until they run it again. The alternative is to record it as they leave.
+2. **May sand slide out of a sheltered spot?** It does now, down a steep slope, by up to two slabs a day and never to bare ground. The brief only forbids the wind to lift it. The alternative lets sand stand in cliffs behind a fence.
+3. **Should a dune on part of the camp lose it?** Only the average counts now. The foreman's plan at the temple earns its star, though 17 of the camp's 42 cells go under 10 slabs or more. The alternative is to judge by the deepest cell, and the digs would need tuning again.
+
 ## How to play
 
 1. Choose one of the three digs, and read its winds under the map.
 2. Drag on the sand to plant a fence across the wind, about fifteen meters upwind of the rooms. Drag a fence or its ends to move it. The keyboard works too, and "How to play" lists the keys.
 3. Start the seasons. You can pause or rewind, and see any day as a **time-lapse**, as a **plan** of everything glimpsed so far, or as a **map** of where the sand that covered the city has gone.
-4. Change the fences and try again. The weather is the same each time. The browser keeps your fences and your best year.
+4. Change the fences and try again. The weather is the same each time. The browser keeps your fences, and the best year that you've played or skipped to its end.
 
 ## Its rules
 
@@ -25,21 +33,22 @@ The brief, SPEC.md, gives the first three.
 - **A room is discovered only after its floor stays bare for the required days in a row,** which is 7, 10 or 14 by the dig. Every cell of the floor has to be bare from one evening to the next, and one slab starts the count again. A room stays discovered if it's buried later.
 - Fences can't take more reed than the cart holds, or cross the camp. They can't be moved once the year has begun, and they stop working where they're buried.
 - The camp is lost when its sand averages 10 slabs. That ends the year, and no room counts toward stars.
-- A pile holds at most 255 slabs, and the wind leaves a slab where it is if it would land on a full one. The tallest that a search of some 360 plans raised was 23.
+- A pile holds at most 255 slabs, and the wind leaves a slab where it is if it would land on a full one. The tallest that searches of some 800 plans raised was 23.
+- Tabs share each dig's fences. A change in one shows in the others, and starts their Undo afresh. A year that's on show keeps the fences that it was run with.
 
-The walls are too low to shelter anything. Each pile is taken to be well mixed, so any of its slabs may be the one that moves. The desert beyond the border feeds sand to the upwind edge.
+The walls are too low to shelter anything. Each pile is taken to be well mixed, so any of its slabs may be the one that moves. The desert beyond the border feeds sand to the upwind edge, and a slab is counted in once it comes over the map.
 
 ## What's proved
 
 **The count of slabs** (sand, flight, desert, year, whereabouts)
 - A year begins with the dig's own sand. On every evening, the slabs on the map and those counted out add up to those at the start and those counted in.
-- A slab is counted out only if there's an unsheltered path downwind from where it rose to the border. It's counted in only if there's one from beyond the upwind border to where it ends up.
+- A slab is counted out only if there's an unsheltered path downwind from where it rose to the border. It's counted in only if there's one from beyond the upwind border, onto the map, and on to where it ends up.
 - The four figures for the city's sand add up to the whole of it, and each counts the slabs that lie there.
 
 **Shelter** (shelter, fence, weather, desert, year)
 - The shelter that's found is just what the rule above describes.
-- Each slab that moves on the map is either blown downwind from a spot that was open and had sand at dawn, or slides to the next cell down a step of more than two slabs. No spot loses more than one slab a day to the wind.
-- Each evening of a year comes from the one before by those moves and the sand that blows in, under that day's wind and the fences that the year was given. On no day is a sheltered spot laid bare.
+- Each slab that moves on the map is either blown downwind from a spot that was open and had sand at dawn, or slides to the next cell down a step of more than two slabs. The wind lifts at most one slab a day from each spot.
+- Each evening of a year comes from the one before by those moves and the sand that blows in, and nothing else, under that day's wind and the fences that the year was given. On no day is a sheltered spot laid bare.
 - A day's wind is within an eighth of a circle of its season's. Fences stand on their own cells and nowhere else, and those run from end to end with no gap.
 
 **Rooms and the score** (discovery, year, findings, records)
@@ -47,30 +56,33 @@ The walls are too low to shelter anything. Each pile is taken to be well mixed, 
 - "Bare for N days" is the whole of the present spell. A cell counts as glimpsed from the first evening when it's bare, and 100% means every cell of the city.
 - A year ends on the first evening when the camp's sand averages 10 slabs, and is marked as lost just then. Otherwise it runs for all 360 days.
 - A lost year scores nothing, and any other scores the rooms discovered. Each star is earned just when the score reaches its target.
-- Entering a year or keeping fences changes one dig's record and no other's, and only a higher score replaces the best.
+- Entering a year or keeping fences changes one dig's record and no other's, and only a higher score replaces the best. New fences are refused just when the record's aren't the ones that they were meant to replace.
 
-**Plans** (plan)
+**Plans** (plan, fence, draft)
 - A plan never takes more reed than its cart holds, and has no fence with a cell in its camp. A fence of 2 m or more that fits is never refused, and saved fences that break no rule all come back.
+- A fence that's cut short takes just the reed that's left, and ends on one of the cells that it would have had.
+- A press picks up the nearest fence within reach. On an end it takes that end, and midway it takes the whole fence.
 
 **Working out a year never panics and always ends,** for any dig and any fences, unless memory runs out. That no pile outgrows its byte rests on a check before every landing, and not on how dunes behave.
 
 ### Where the proofs stop
 
 - They say what the wind may do, and not that it does anything. A desert where nothing moved would meet them.
-- The claims about each slab's path are about `Sand.move` and `Sand.bring_in`, which are the only ways to change the sand. A third way would need its own.
+- They follow every change to a cell's depth, but not whether the slab that moves is one of the city's.
 - They take the dig and the fences as given. That the page passes the right ones, and shows the answers, is only tested.
 - Apart from working out a year, nothing is proved free of panics, and the other claims cover only the calls that finish.
-- They share a few small definitions with the code, which are only tested: a cell's depth, column and row, the map's bounds, which cells an area has, and the steps of the eight headings.
+- They share a few small definitions with the code, which are only tested: a cell's depth, column and row, the map's bounds, which cells an area has, the steps of the eight headings, each day's luck, and looking up a dig's record.
 
 ## What's only tested
 
 - That the wind does move sand, and with what chances: where slabs land, how piles mix, and that fences build dunes and dig behind them.
-- That a fence's cells keep close to its line, and all of picking one up and dragging it.
+- That a fence's cells keep close to its line, and dragging, putting down and deleting one.
 - Each dig's own numbers, such as its 7, 10 or 14 days. Doing nothing earns no star, the foreman's plan earns one, and three can be won.
 - All that the page shows and does, including that fences can't be changed once the year has begun. Page tests play all three digs by pointer, and plant fences by touch and keyboard too. They read back the page's figures, its lists and pixels of its maps.
-- That a year gets through a real worker, by test/built_site.py, which plays the temple on the built site.
+- That tabs keep in step. Two play at once against a model.
+- That a year gets through a real worker, and that the page says so and can try again if the worker won't load. test/built_site.py plays the temple on the built site.
 
-The message for a worker that can't be loaded has no test. A dig's targets and an area's bounds are checked as they're made, wherever that isn't proved.
+A browser has no lock on its storage, so if two tabs save within a few milliseconds, one change may be lost. If what's saved can't be read, as after an edit by hand, every dig starts afresh with no notice. A dig's targets and an area's bounds are checked as they're made, wherever that isn't proved.
 
 The dunes' shading is smoothed over nearby cells and days, so it's a picture and not a measurement. Which cells are bare comes from the day on show alone.
 

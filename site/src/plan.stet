@@ -2,6 +2,7 @@
 import ./fence { Fence }
 import ./grid { Area }
 
+// The claims write this number out, so that a slip here can't change them too.
 pub const shortest_fence = 2
 
 pub type Refusal = too_short | not_enough_reed | crosses_camp
