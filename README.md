@@ -9,14 +9,6 @@ A game in a web page. A city lies under the sand, and you have no shovels, only 
 
 It's written in Stet, whose pages are experimental. It has only been tried in Chromium.
 
-## Questions for the owner
-
-The brief leaves these open.
-
-1. **Should a year count if the player leaves before its last day?** It doesn't now, so that the stars can't give the ending away. Someone who sees every room found and goes straight to the next dig gets no star until they run it again. The alternative is to record it as they leave.
-2. **May sand slide out of a sheltered spot?** It does now, down a steep slope, by up to two slabs a day and never to bare ground. The brief only forbids the wind to lift it. The alternative lets sand stand in cliffs behind a fence.
-3. **Should a dune on part of the camp lose it?** Only the average counts now. The foreman's plan at the temple earns its star, though 17 of the camp's 42 cells go under 10 slabs or more. The alternative is to judge by the deepest cell, and the digs would need tuning again.
-
 ## How to play
 
 1. Choose one of the three digs, and read its winds under the map.
@@ -29,14 +21,36 @@ The brief leaves these open.
 The brief, SPEC.md, gives the first three.
 
 - **Sand moves in whole slabs, and every slab is on the map or counted across its border.**
-- **Wind never lifts sand from a sheltered spot.** A spot is sheltered if a fence stands out of it, or if a fence or a dune that's n cells upwind is more than n slabs higher. That's judged each dawn. A steep slope still slides in shelter, since that's gravity and not wind.
+- **Wind never lifts sand from a sheltered spot.** A spot is sheltered if a standing fence rises out of it, or if a standing fence or a dune that's n cells upwind is more than n slabs higher. That's judged each dawn. Sand may still slide out of shelter down a steep slope, by up to two slabs a day and never to bare ground, since that's gravity and not wind.
 - **A room is discovered only after its floor stays bare for the required days in a row,** which is 7, 10 or 14 by the dig. Every cell of the floor has to be bare from one evening to the next, and one slab starts the count again. A room stays discovered if it's buried later.
-- Fences can't take more reed than the cart holds, or cross the camp. They can't be moved once the year has begun, and they stop working where they're buried.
-- The camp is lost when its sand averages 10 slabs. That ends the year, and no room counts toward stars.
+- The camp is lost when its sand averages 10 slabs. Only the average counts, however deep a part of it lies. That ends the year, and no room counts toward stars.
+- A year counts only once it's played or skipped to its end. Planning never records a score.
 - A pile holds at most 255 slabs, and the wind leaves a slab where it is if it would land on a full one. The tallest that searches of some 800 plans raised was 23.
-- Tabs share each dig's fences. A change in one shows in the others, and starts their Undo afresh. A year that's on show keeps the fences that it was run with.
+- Plans and best plans are saved with their seasons. Fences that were saved before they had seasons stand all year.
+- Tabs share each dig's fences. A change in one shows in the others, and starts their Undo afresh, but each stays on the season that it was planning. A year that's on show keeps the fences that it was run with.
 
 The walls are too low to shelter anything. Each pile is taken to be well mixed, so any of its slabs may be the one that moves. The desert beyond the border feeds sand to the upwind edge, and a slab is counted in once it comes over the map.
+
+### Fences
+
+- A fence stands for an unbroken run of seasons. It goes up at dawn on day 1, 91, 181 or 271, before shelter is judged, 12 slabs above the sand then on each of its cells, and 255 at most. It keeps that top, and stops working where it's buried. Where standing fences share a cell, the highest top counts.
+- **Putting up or taking down a fence moves no sand.** One that has come down shelters nothing.
+- **In no season do the standing fences take more reed than the cart holds.** A fence that comes down gives back all its reed, buried or not.
+- A fence is at least 2 m long, and can't cross the camp.
+- The year runs from day 0, and can't be changed while it's on show. Each view draws the fences that stand on the day shown, with spring's on day 0.
+
+### Planning a season
+
+A dig opens on spring, and "Change the fences" returns to the season last planned. The map shows the evening before the season, with that season's fences and the ground that they and the dunes shelter from its wind.
+
+- **Changing the fences from one season on never changes an earlier day, and the desert that you plan on is the one that the year then has.**
+- A new fence can take the reed that's left in the season. It stands to the year's end, but stops before the first season whose cart it would overdraw.
+- Removing a fence takes it down from this season on. Clear does that to every fence, including those that go up later.
+- Moving or stretching a fence removes it and plants a new one, which lasts no longer than the old would have. Putting it down where it was changes nothing.
+- The foreman, who's offered only when no season has a fence, and "Put those fences back" replace the whole plan, and show spring.
+- Undo and Redo show the season of their change, which is spring if it replaced the whole plan.
+- No change is allowed until the season's desert is ready, nor if the camp is buried before the season begins. That goes for Undo, Redo and replacing the whole plan too. The year can still be started.
+- If the camp is buried first, the map shows that evening, with the fences that stood then. The reed gauge and the list are still the chosen season's, and later fences stay in the plan.
 
 ## What's proved
 
