@@ -90,7 +90,7 @@ fn half_steps_to_middle(fence: Fence, spot: Spot) -> Int {
 // A fence stops growing when the reed runs out.
 pub fn Draft.drag_to(edit self, spot: Spot, plan: Plan) {
   @fence = match @grip {
-    :end => Fence { from: @fence.from, to: spot }.cut_to(@rest_of(plan).reed_left())
+    :end => Fence { ..@fence, to: spot }.cut_to(@rest_of(plan).reed_left())
     :whole(picked_up, at) => picked_up.shifted(spot.x - at.x, spot.y - at.y)
   }
 }

@@ -269,6 +269,38 @@ test "saved fences that the cart couldn't supply are dropped" {
   expect fence_list(tab) == ["4 m", "5 m"]
 }
 
+test "fences that were saved without seasons stand all year, and the best score stays" {
+  set_time_limit(120s)
+  tab = open_blank_tab()
+  fences =
+    `[{"from":{"x":60,"y":0},"to":{"x":37,"y":5}},{"from":{"x":17,"y":3},"to":{"x":18,"y":24}}]`
+  record = `{"fences":` + fences + `,"best_score":10,"best_fences":` + fences + `}`
+  tab.store(:local, "expedition", `{"last_opened":"inn","digs":{"inn":` + record + `}}`)
+  tab.visit("/")
+  expect inn_stars(tab) == "3 of 3 stars" and not tab.is_visible("Put those fences back")
+  run_to(tab, 360)
+  expect tab.texts(css(".rooms small"))
+    == [85, 143, 184, 267, 221, 279, 276, 269, 305, 340].map(day => "found on day {day}")
+}
+
+test "each view draws just the fences that stand on the day shown" {
+  set_time_limit(240s)
+  tab = open_blank_tab()
+  early = `{"from":{"x":10,"y":5},"to":{"x":10,"y":9},"last_season":"spring"}`
+  late = `{"from":{"x":80,"y":5},"to":{"x":80,"y":9},"first_season":"summer"}`
+  tab.store(:local, "expedition", `{"digs":{"inn":{"fences":[` + "{early},{late}" + `]}}}`)
+  tab.visit("/")
+  run_to(tab, 0)
+  for lens in ["Time-lapse", "Plan of the city", "Where the sand went"] {
+    tab.click(lens)
+    for day in [0, 90, 91] {
+      tab.type("Day", "{day}")
+      expect (color_of(tab, "#marks", 10, 7).a > 0) == (day <= 90)
+      expect (color_of(tab, "#marks", 80, 7).a > 0) == (day > 90)
+    }
+  }
+}
+
 test "fences can still be planted when the browser won't save them" {
   tab = open_tab("/")
   tab.set_storage_full(true)

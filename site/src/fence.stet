@@ -1,15 +1,36 @@
-// One straight reed fence.
+// One straight reed fence, and the seasons when it stands.
 import json { Json }
+import ./desert { Desert }
 import ./grid { Area, Cell, Spot, cell_at, cell_count, column_of, row_of }
+import ./weather { Season }
 
 // A fence stands this many slabs above the sand that it's planted in.
 pub const fence_height = 12
 
-// The top of a fence that stood in deeper sand wouldn't fit in a byte.
+// A fence's top has to fit in a byte, so it's no higher for being planted in deeper sand than this.
 pub const deepest_footing = 255 - fence_height
 
-pub data Fence { from: Spot, to: Spot }
+// It stands all year unless it says otherwise, as do those that were saved without seasons.
+pub data Fence {
+  from: Spot,
+  to: Spot,
+  first_season: Season = :spring,
+  last_season: Season = :winter,
+} where Int(first_season) <= Int(last_season)
+
 pub Fence is Json
+
+pub fn Fence.stands_in(self, season: Season) -> Bool {
+  Int(@first_season) <= Int(season) <= Int(@last_season)
+}
+
+pub fn Fence.during(self, first_season: Season, last_season: Season) -> Fence {
+  Fence { ..self, first_season, last_season }
+}
+
+pub fn standing_in(fences: [Fence], season: Season) -> List<Fence> {
+  fences.filter(fence => fence.stands_in(season))
+}
 
 // The meters of reed that it takes, which is its length rounded up.
 pub fn Fence.length(self) -> Size {
@@ -61,7 +82,7 @@ pub fn Fence.in_order(self) -> Fence {
   if @from.cell() <= @to.cell() { self } else { @reversed() }
 }
 
-pub fn Fence.reversed(self) -> Fence { Fence { from: @to, to: @from } }
+pub fn Fence.reversed(self) -> Fence { Fence { ..self, from: @to, to: @from } }
 
 // The point that's this share of the way from one end to the other.
 pub fn Fence.point_at(self, share: F64) -> (F64, F64) {
@@ -114,39 +135,48 @@ proof fn one_step_adds_a_meter_at_most(x: Int, y: Int, dx: Int, dy: Int, meters:
 pub fn Fence.shifted(self, dx: Int, dy: Int) -> Fence {
   first = Spot.nearest(@from.x + dx, @from.y + dy)
   to = Spot.nearest(@to.x + first.x - @from.x, @to.y + first.y - @from.y)
-  Fence { from: Spot.nearest(@from.x + to.x - @to.x, @from.y + to.y - @to.y), to }
+  Fence { ..self, from: Spot.nearest(@from.x + to.x - @to.x, @from.y + to.y - @to.y), to }
 }
 
-// For each cell, the height of the top of its fence, or 0 if it has none.
-pub fn tops_of(fences: [Fence], depths: [u8]) -> List<u8> {
-  require depths.size == cell_count
+// For each cell, the highest top of the fences that stand on it in this season, or 0 if none does.
+// evenings[n] is the desert at the end of day n.
+pub fn tops_of(fences: [Fence], season: Season, evenings: [Desert]) -> List<u8> {
+  require season.eve() < evenings.size
   claim result.size == cell_count
-  claim every cell: Cell {
-    result[cell] == if is_fenced(fences, cell) { depths[cell] + fence_height } else { 0 }
-  }
+  claim every cell: Cell { is_highest_top(result[cell], fences, season, evenings, cell) }
 
   var tops = List.filled(cell_count, u8(0))
-  for at, fence in fences {
-    invariant every spot: Cell {
-      tops[spot] == if is_fenced(fences[..at], spot) { depths[spot] + fence_height } else { 0 }
-    }
-
-    cells = fence.cells()
-    for done, cell in cells {
-      invariant every spot: Cell {
-        is_planted = is_fenced(fences[..at], spot) or cells[..done].has(spot)
-        tops[spot] == if is_planted { depths[spot] + fence_height } else { 0 }
-      }
-
-      tops[cell] = depths[cell] + fence_height
+  for fence in fences {
+    if not fence.stands_in(season) { continue }
+    footing = evenings[fence.first_season.eve()]
+    for cell in fence.cells() {
+      tops[cell] = max(tops[cell], u8(min(footing.depth(cell), deepest_footing) + fence_height))
     }
   }
 
   tops
 }
 
-spec fn is_fenced(fences: [Fence], cell: Cell) -> Bool {
-  any fence in fences { fence.cells().has(cell) }
+spec fn is_highest_top(
+  top: Int,
+  fences: [Fence],
+  season: Season,
+  evenings: [Desert],
+  cell: Cell,
+) -> Bool {
+  require 90 * Int(season) < evenings.size
+
+  (every fence in fences { top_at(fence, season, evenings, cell) <= top })
+    and (top == 0 or any fence in fences { top_at(fence, season, evenings, cell) == top })
+}
+
+// While a fence stands, it keeps the top that it had when it went up.
+spec fn top_at(fence: Fence, season: Season, evenings: [Desert], cell: Cell) -> Int {
+  require 90 * Int(season) < evenings.size
+
+  is_standing = Int(fence.first_season) <= Int(season) <= Int(fence.last_season)
+  if not (is_standing and fence.cells().has(cell)) { return 0 }
+  min(evenings[90 * Int(fence.first_season)].depth(cell) + 12, 255)
 }
 
 pub fn between(x1: Int, y1: Int, x2: Int, y2: Int) -> Fence {

@@ -3,6 +3,7 @@ import worker
 import widgets/toasts
 import ./desert { Desert }
 import ./expedition
+import ./fence { standing_in, tops_of }
 import ./findings { Progress, progress_of, score }
 import ./planning
 import ./weather { Season, season_of }
@@ -37,7 +38,7 @@ pub live prevailing_wind = expedition.dig.climate.prevailing(@season)
 pub live rooms_found = @year?.rooms_found(@day) else 0
 
 // A year keeps the fences that it was run with, even if another tab changes the plan meanwhile.
-pub live fences_shown = if @year is some(year) { year.fences } else { planning.fences }
+pub live fences_shown = standing_in(@year?.fences else planning.fences, @season)
 
 pub live progress = List.filled_by(expedition.dig.rooms.size, room => {
   if @year is some(year) { progress_of(expedition.dig, year, room, @day) } else { Progress.unseen }
@@ -53,6 +54,14 @@ pub fn evenings(earlier: Size) -> List<Desert> {
 }
 
 pub fn evening() -> Desert { evenings(0)[0] }
+
+pub fn fence_tops() -> List<u8> {
+  if @year is some(year) {
+    tops_of(@fences_shown, @season, year.evenings)
+  } else {
+    tops_of(@fences_shown, :spring, [expedition.first_desert])
+  }
+}
 
 pub action start() {
   skip if running

@@ -1,11 +1,12 @@
 // The calendar, and each day's wind.
+import json { Json }
 import ./dice { Dice, Percent }
 import ./grid { Heading }
 
 pub const days_in_season = 90
 pub const days_in_year = 4 * days_in_season
 
-// Day 0 is the evening when the fences go up, and the wind blows from day 1.
+// Day 0 is the evening before spring, and the wind blows from day 1.
 pub type Day = Int where 0 <= it <= days_in_year
 
 pub table Season | title: Str {
@@ -14,6 +15,8 @@ pub table Season | title: Str {
   autumn         | "Autumn"
   winter         | "Winter"
 }
+
+pub Season is Json
 
 // A wind's strength is its chance of lifting a slab from each open spot in a day.
 pub data Wind { heading: Heading, strength: Percent }
@@ -26,7 +29,12 @@ const veering_chance = 12
 
 pub fn season_of(day: Day) -> Season { Season.all[max(day - 1, 0) / days_in_season] }
 
-pub fn Season.first_day(self) -> Day { Int(self) * days_in_season + 1 }
+pub fn Season.first_day(self) -> Day { @eve() + 1 }
+
+pub fn Season.is_before(self, other: Season) -> Bool { Int(self) < Int(other) }
+
+// The day before the season begins.
+pub fn Season.eve(self) -> Day { Int(self) * days_in_season }
 
 pub fn Climate.prevailing(self, season: Season) -> Wind { @winds[Int(season)] }
 

@@ -5,7 +5,7 @@ import ./discovery { discovery_day, stayed_bare }
 import ./fence { Fence, tops_of }
 import ./grid { Area, Cell, cell_count }
 import ./shelter { Terrain, is_sheltered }
-import ./weather { Climate, Day, days_in_year }
+import ./weather { Climate, Day, days_in_year, season_of }
 
 // The camp is lost when its sand is this many slabs deep on average.
 pub const burial_depth = 10
@@ -46,11 +46,10 @@ pub fn Year.run(dig: Dig, fences: [Fence]) -> Year {
     desert.first_counts() == result.evenings[0].first_counts()
   }
 
-  // Each evening comes from the one before, by that day's wind and the player's fences, and on no
-  // day is a spot dug out that's sheltered from that wind.
-  spec tops = tops_of(fences, dig.first_depths())
+  // Each evening comes from the one before, by that day's wind and the fences that stand then, so
+  // putting up or taking down a fence moves no sand. On no day is a sheltered spot dug out.
   claim every day in 1..result.evenings.size {
-    is_days_work(result.evenings[day - 1], result.evenings[day], dig.climate, tops, day)
+    is_days_work(result.evenings[..day], result.evenings[day], dig.climate, fences, day)
   }
 
   // A room is discovered on a day when its floor has stayed bare for long enough, and no earlier
@@ -74,18 +73,17 @@ pub fn Year.run(dig: Dig, fences: [Fence]) -> Year {
   claim result.is_camp_buried == result.evenings.any(desert => is_burying_camp(desert, dig))
   claim result.is_camp_buried or result.evenings.size == days_in_year + 1
 
-  depths = dig.first_depths()
-  fence_tops = tops_of(fences, depths)
-  var desert = Desert(depths, dig.city)
+  var desert = Desert(dig.first_depths(), dig.city)
   var evenings: List<Desert> = [desert]
   for day in 1..days_in_year + 1 {
     invariant evenings.size == day and evenings[day - 1] == desert
     invariant desert.other_sand.blown_in <= (day - 1) * most_blown_in_a_day
     invariant every past in 1..day {
-      is_days_work(evenings[past - 1], evenings[past], dig.climate, fence_tops, past)
+      is_days_work(evenings[..past], evenings[past], dig.climate, fences, past)
     }
 
     if is_burying_camp(desert, dig) { break }
+    fence_tops = tops_of(fences, season_of(day), evenings)
     desert.pass_day(dig.climate.wind_on(day), fence_tops, dig.climate.luck_on(day))
     evenings.push(desert)
   }
@@ -100,16 +98,18 @@ pub fn Year.run(dig: Dig, fences: [Fence]) -> Year {
 }
 
 spec fn is_days_work(
-  before: Desert,
+  earlier: [Desert],
   after: Desert,
   climate: Climate,
-  tops: [u8],
+  fences: [Fence],
   day: Day,
 ) -> Bool {
   opaque
 
-  require tops.size == cell_count
+  require earlier.size == day and day >= 1
 
+  before = earlier[day - 1]
+  tops = tops_of(fences, season_of(day), earlier)
   wind = climate.wind_on(day)
   dawn = Terrain { depths: before.depths(), fence_tops: tops }
   after == before.next_evening(wind, tops, climate.luck_on(day)) and every cell: Cell {

@@ -38,3 +38,32 @@ test "a cell is glimpsed from the first evening when it's bare" {
 test "the same fences give the same year" {
   expect Year.run(inn, [reckless_fence]) == Year.run(inn, [reckless_fence])
 }
+
+// The number of each room that's found, with its day.
+fn finds(year: Year) -> List<(Int, Int)> {
+  var found = List<(Int, Int)>()
+  for room, discovery in year.discoveries {
+    if discovery is some(day) { found.push((room + 1, day)) }
+  }
+
+  found
+}
+
+test "a fence that goes up in autumn saves a camp that was lost without it" {
+  set_time_limit(120s)
+  first = between(24, 14, 24, 36)
+  expect Year.run(inn, [first]).last_day() == 326
+  year = Year.run(inn, [first, between(32, 22, 60, 22).during(:autumn, :winter)])
+  expect not year.is_camp_buried and year.rooms_found(360) == 9
+  expect finds(year).has((7, 223)) and finds(year).has((10, 224))
+}
+
+test "a fence that comes down shelters nothing, and one in its place starts from the new sand" {
+  set_time_limit(120s)
+  fence = between(24, 14, 24, 30)
+  expect finds(Year.run(inn, [fence])) == [(2, 110), (3, 125), (4, 185), (5, 128)]
+  expect finds(Year.run(inn, [fence.during(:spring, :spring)]))
+    == [(2, 107), (3, 125), (5, 135), (9, 302), (10, 350)]
+  expect finds(Year.run(inn, [fence.during(:spring, :spring), fence.during(:summer, :winter)]))
+    == [(2, 99), (3, 124), (4, 165), (5, 128), (8, 354), (9, 304)]
+}

@@ -1,7 +1,6 @@
 // The map is a stack of canvases, so that each is repainted only when what it shows has changed.
 import browser
 import ../expedition
-import ../fence { tops_of }
 import ../paint/dunes
 import ../paint/field { picture_height, picture_width }
 import ../paint/marks
@@ -93,13 +92,12 @@ pub view Marks() {
 }
 
 fn paint_fences(pen: Pen) {
-  depths = expedition.first_desert.depths()
-  terrain = Terrain { fence_tops: tops_of(replay.fences_shown, depths), depths }
+  desert = replay.evening()
+  terrain = Terrain { depths: desert.depths(), fence_tops: replay.fence_tops() }
   if replay.is_planning {
     marks.paint_lee(pen, lee_of_fences(terrain, replay.prevailing_wind.heading))
   }
 
-  desert = replay.evening()
   for fence in replay.fences_shown {
     color = if fence.crosses(expedition.dig.camp) { "#c22f22" } else { "#3d2a14" }
     marks.paint_fence(pen, fence, terrain.fence_tops, desert, color)
