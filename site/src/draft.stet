@@ -1,7 +1,8 @@
 // A fence that's in the player's hand. The plan doesn't change until it's put down.
-import ./fence { Fence }
+import ./fence { Fence, parts_before }
 import ./grid { Spot, column_of, row_of }
-import ./plan { Plan, Refusal }
+import ./plan { Plan, Refusal, is_fair }
+import ./weather { Season }
 
 // How close to a fence, in cells, a press has to be to pick it up.
 pub const pointer_reach = 1
@@ -10,12 +11,16 @@ pub const finger_reach = 3
 // The hand holds the fence's `to` end, or else the whole of it, as it lay when it was picked up.
 pub type Grip = end | whole(picked_up: Fence, at: Spot)
 
-// `replaces` is the fence's place in the plan, unless it's a new one.
+// The fence starts with the season being planned, and ends with the last that it may stand in.
+// `replaces` is the old fence's place in the plan, if one was picked up.
 pub data Draft { fence: Fence, grip: Grip, replaces: Size? }
 
-// Picks up the end or the middle of a fence at this spot, or else starts a new one.
-pub fn Draft.new(plan: Plan, spot: Spot, reach: Size = pointer_reach) -> Draft {
-  claim result.replaces == fence_near(plan, spot, reach: reach)
+// Picks up the end or the middle of one of the season's fences, or else starts a new one.
+pub fn Draft.new(plan: Plan, season: Season, spot: Spot, reach: Size = pointer_reach) -> Draft {
+  claim result.replaces == fence_near(plan, season, spot, reach: reach)
+  claim result.fence.first_season == season
+  claim result.fence.last_season
+    == if result.replaces is some(taken) { plan.fences[taken].last_season } else { Season.winter }
 
   // However short a fence is, it can be taken by either end, or whole by its middle.
   claim if result.replaces is some(taken) {
@@ -30,10 +35,13 @@ pub fn Draft.new(plan: Plan, spot: Spot, reach: Size = pointer_reach) -> Draft {
     }
   }
 
-  index = fence_near(plan, spot, reach: reach)
-    else return Draft { fence: Fence { from: spot, to: spot }, grip: :end, replaces: none }
+  index = fence_near(plan, season, spot, reach: reach) else return Draft {
+    fence: Fence { from: spot, to: spot, first_season: season },
+    grip: :end,
+    replaces: none,
+  }
 
-  fence = plan.fences[index]
+  fence = Fence { ..plan.fences[index], first_season: season }
   (to_start, to_end) = (steps_between(fence.from, spot), steps_between(fence.to, spot))
   to_an_end = min(to_start, to_end)
 
@@ -46,24 +54,27 @@ pub fn Draft.new(plan: Plan, spot: Spot, reach: Size = pointer_reach) -> Draft {
   Draft { fence: held, grip: :end, replaces: index }
 }
 
-// The nearest fence that's within reach of this spot. A tie goes to the last in the plan.
-pub fn fence_near(plan: Plan, spot: Spot, reach: Size = pointer_reach) -> Size? {
+// The nearest of the season's fences that's within reach. A tie goes to the last in the plan.
+pub fn fence_near(plan: Plan, season: Season, spot: Spot, reach: Size = pointer_reach) -> Size? {
   // A fence that's within reach is never missed, nor passed over for one that's farther off.
   claim every fence in plan.fences {
     every steps in 0..=reach {
-      if comes_within(fence, steps, spot) {
+      if fence.stands_in(season) and comes_within(fence, steps, spot) {
         result is some(index) and comes_within(plan.fences[index], steps, spot)
       }
     }
   }
 
   claim if result is some(index) {
-    index < plan.fences.size and comes_within(plan.fences[index], reach, spot)
+    index < plan.fences.size
+      and plan.fences[index].stands_in(season)
+      and comes_within(plan.fences[index], reach, spot)
   }
 
   for steps in 0..=reach {
     found = plan.fences.find_last_where(fence => {
-      fence.cells().any(cell => steps_between(Spot.of_cell(cell), spot) <= steps)
+      fence.stands_in(season)
+        and fence.cells().any(cell => steps_between(Spot.of_cell(cell), spot) <= steps)
     })
 
     if found is not none { return found }
@@ -89,24 +100,39 @@ fn half_steps_to_middle(fence: Fence, spot: Spot) -> Int {
 
 // A fence stops growing when the reed runs out.
 pub fn Draft.drag_to(edit self, spot: Spot, plan: Plan) {
+  claim @fence.first_season == old @fence.first_season
+    and @fence.last_season == old @fence.last_season
+
   @fence = match @grip {
-    :end => Fence { ..@fence, to: spot }.cut_to(@rest_of(plan).reed_left())
+    :end => Fence { ..@fence, to: spot }.cut_to(@rest_of(plan).reed_left(@season()))
     :whole(picked_up, at) => picked_up.shifted(spot.x - at.x, spot.y - at.y)
   }
 }
 
-pub fn Draft.refusal(self, plan: Plan) -> Refusal? { @rest_of(plan).refusal(@fence.in_order()) }
+pub fn Draft.refusal(self, plan: Plan) -> Refusal? { @rest_of(plan).refusal(@as_planted(plan)) }
 
 // The plan's fences as they'd be if this one were put down now.
 pub fn Draft.among(self, plan: Plan) -> List<Fence> {
-  var fences = plan.fences
-  held = @fence.in_order()
-  if @replaces is some(index) { fences[index] = held } else { fences.push(held) }
+  claim parts_before(result, @season()) == parts_before(plan.fences, @season())
+
+  // A fence that's accepted never costs the plan another, even one that goes up later.
+  claim if @refusal(plan) is none { is_fair(result, plan.cartload, plan.camp) }
+  claim every index, fence in plan.fences { @replaces == index or result.has(fence) }
+
+  if @replaces is some(index) and @fence.has_same_ends(plan.fences[index]) { return plan.fences }
+  var fences = @rest_of(plan).fences
+  fences.insert(@replaces else fences.size, @as_planted(plan))
   fences
+}
+
+fn Draft.season(self) -> Season { @fence.first_season }
+
+fn Draft.as_planted(self, plan: Plan) -> Fence {
+  @rest_of(plan).while_reed_lasts(@fence.in_order())
 }
 
 fn Draft.rest_of(self, plan: Plan) -> Plan {
   var rest = plan
-  if @replaces is some(index) { rest.remove(index) }
+  if @replaces is some(index) { rest.remove(index, @season()) }
   rest
 }

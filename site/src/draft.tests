@@ -5,7 +5,7 @@ const camp = Area { x: 50, y: 20, width: 5, height: 5 }
 const two_fences = Plan(30, camp, fences: [between(10, 10, 10, 20), between(30, 5, 35, 5)])
 
 fn dragged(x1: Int, y1: Int, x2: Int, y2: Int) -> List<Fence> {
-  var draft = Draft(two_fences, Spot { x: x1, y: y1 })
+  var draft = Draft(two_fences, :spring, Spot { x: x1, y: y1 })
   draft.drag_to(Spot { x: x2, y: y2 }, two_fences)
   draft.among(two_fences)
 }
@@ -24,7 +24,7 @@ test "a fence that's held by its middle moves whole" {
 }
 
 test "putting down a draft that isn't refused loses no fence" (press: Spot, path: List<Spot>) {
-  var draft = Draft(two_fences, each(press, Spot { x: 10, y: 15 }, Spot { x: 30, y: 5 }))
+  var draft = Draft(two_fences, :spring, each(press, Spot { x: 10, y: 15 }, Spot { x: 30, y: 5 }))
   for spot in path { draft.drag_to(spot, two_fences) }
   fences = draft.among(two_fences)
   expect (draft.refusal(two_fences) is none) == (Plan(30, camp, fences: fences).fences == fences)
@@ -32,7 +32,7 @@ test "putting down a draft that isn't refused loses no fence" (press: Spot, path
 
 test "pressing a fence and letting go changes nothing" {
   spot = each(Spot { x: 10, y: 10 }, Spot { x: 10, y: 15 }, Spot { x: 10, y: 20 })
-  expect Draft(two_fences, spot).among(two_fences) == two_fences.fences
+  expect Draft(two_fences, each(Season.all), spot).among(two_fences) == two_fences.fences
 }
 
 test "a fence is the same whichever end it's drawn from" {
@@ -41,13 +41,45 @@ test "a fence is the same whichever end it's drawn from" {
 
 test "a press on a fence takes that one, and not a newer one beside it" {
   side_by_side = Plan(30, camp, fences: [between(10, 10, 10, 20), between(13, 10, 13, 20)])
-  expect Draft(side_by_side, Spot { x: 10, y: 15 }, reach: finger_reach).replaces == 0
+  expect Draft(side_by_side, :spring, Spot { x: 10, y: 15 }, reach: finger_reach).replaces == 0
 }
 
 test "a short fence that's held by its middle moves whole too" {
   (meters, reach) = each((2, pointer_reach), (3, pointer_reach), (6, finger_reach))
   short = Plan(30, camp, fences: [between(10, 10, 10, 10 + meters)])
-  var draft = Draft(short, Spot { x: 10, y: 10 + meters / 2 }, reach: reach)
+  var draft = Draft(short, :spring, Spot { x: 10, y: 10 + meters / 2 }, reach: reach)
   draft.drag_to(Spot { x: 30, y: 10 + meters / 2 }, short)
   expect draft.among(short) == [between(30, 10, 30, 10 + meters)]
+}
+
+// Presses at the first of the spots, and drags through the others.
+fn dragged_in(season: Season, fences: [Fence], path: [(Int, Int)]) -> List<Fence> {
+  plan = Plan(30, camp, fences: fences)
+  var draft = Draft(plan, season, Spot { x: path[0].0, y: path[0].1 })
+  for (x, y) in path[1..] { draft.drag_to(Spot { x, y }, plan) }
+  draft.among(plan)
+}
+
+test "a fence that's moved is a new one from that season, and lasts no longer than the old" {
+  fence = between(10, 10, 10, 20)
+  expect dragged_in(:summer, [fence.during(:spring, :autumn)], [(10, 15), (14, 15)])
+    == [between(14, 10, 14, 20).during(:summer, :autumn), fence.during(:spring, :spring)]
+}
+
+test "a fence that's stretched takes this season's reed, and gives way to a later one" {
+  (fence, later) = (between(10, 10, 10, 20), between(30, 5, 45, 5).during(:winter, :winter))
+  expect dragged_in(:summer, [fence, later], [(10, 20), (10, 59)])
+    == [between(10, 10, 10, 40).during(:summer, :autumn), fence.during(:spring, :spring), later]
+}
+
+test "a fence that's carried off and put back is still the old one" {
+  (fence, press) = (between(10, 10, 10, 20), each((10, 10), (10, 15), (10, 20)))
+  expect dragged_in(:autumn, [fence], [press, (30, 30), press]) == [fence]
+}
+
+test "a press passes over a fence that isn't standing" {
+  fence = between(10, 10, 10, 20).during(:summer, :summer)
+  season = each(Season.spring, Season.autumn)
+  expect dragged_in(season, [fence], [(10, 15), (15, 15)])
+    == [fence, between(10, 15, 15, 15).during(season, :winter)]
 }

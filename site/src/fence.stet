@@ -32,6 +32,24 @@ pub fn standing_in(fences: [Fence], season: Season) -> List<Fence> {
   fences.filter(fence => fence.stands_in(season))
 }
 
+// What's left of the fence if it's taken down from this season on.
+pub fn Fence.part_before(self, season: Season) -> Fence? {
+  claim every other: Season {
+    (result is some(part) and part.stands_in(other))
+      == (@stands_in(other) and Int(other) < Int(season))
+  }
+
+  claim if result is some(part) { part == Fence { ..self, last_season: part.last_season } }
+
+  if not @first_season.is_before(season) { return none }
+  if @stands_in(season) { @during(@first_season, season.previous()) } else { self }
+}
+
+// What's left of the fences if they're all taken down from this season on.
+pub fn parts_before(fences: [Fence], season: Season) -> List<Fence> {
+  fences.filter_map(fence => fence.part_before(season))
+}
+
 // The meters of reed that it takes, which is its length rounded up.
 pub fn Fence.length(self) -> Size {
   spec squared = (@to.x - @from.x) * (@to.x - @from.x) + (@to.y - @from.y) * (@to.y - @from.y)
@@ -83,6 +101,10 @@ pub fn Fence.in_order(self) -> Fence {
 }
 
 pub fn Fence.reversed(self) -> Fence { Fence { ..self, from: @to, to: @from } }
+
+pub fn Fence.has_same_ends(self, other: Fence) -> Bool {
+  (@from, @to) == (other.from, other.to) or (@from, @to) == (other.to, other.from)
+}
 
 // The point that's this share of the way from one end to the other.
 pub fn Fence.point_at(self, share: F64) -> (F64, F64) {

@@ -1,6 +1,7 @@
 // The fences that the player has chosen for a site.
-import ./fence { Fence }
+import ./fence { Fence, parts_before }
 import ./grid { Area }
+import ./weather { Season }
 
 // The claims write this number out, so that a slip here can't change them too.
 pub const shortest_fence = 2
@@ -12,9 +13,18 @@ pub type Plan {
   pub readonly camp: Area,
   pub readonly fences: List<Fence>,
 }
-  // The fences never take more reed than the cart brought, and none runs through the camp.
-  claim @fences.sum(fence => fence.length()) <= @cartload
-  claim every fence in @fences { not fence.crosses(@camp) }
+  claim is_fair(@fences, @cartload, @camp)
+
+// In no season do the fences take more reed than the cart holds. None is too short, and none runs
+// through the camp.
+pub spec fn is_fair(fences: [Fence], cartload: Size, camp: Area) -> Bool {
+  (every season: Season { reed_taken(fences, season) <= cartload })
+    and every fence in fences { fence.length() >= 2 and not fence.crosses(camp) }
+}
+
+pub fn reed_taken(fences: [Fence], season: Season) -> Int {
+  fences.sum(fence => if fence.stands_in(season) { fence.length() } else { 0 })
+}
 
 // Leaves out any of the fences that are refused, since saved ones may have been tampered with.
 pub fn Plan.new(cartload: Size, camp: Area, fences: [Fence] = []) -> Plan {
@@ -22,30 +32,56 @@ pub fn Plan.new(cartload: Size, camp: Area, fences: [Fence] = []) -> Plan {
   claim every fence in result.fences { fences.has(fence) }
 
   // A plan that breaks no rule comes back whole.
-  spec is_fair = fences.sum(fence => fence.length()) <= cartload
-    and fences.all(fence => fence.length() >= 2 and not fence.crosses(camp))
-  claim if is_fair { result.fences == fences }
+  claim if is_fair(fences, cartload, camp) { result.fences == fences }
 
   var plan = Plan { cartload, camp, fences: [] }
   for fence in fences { _ = plan.add(fence) }
   plan
 }
 
-pub fn Plan.reed_left(self) -> Size {
-  claim result + @fences.sum(fence => fence.length()) == @cartload
+pub fn Plan.reed_left(self, season: Season) -> Size {
+  claim result + reed_taken(@fences, season) == @cartload
 
-  @cartload - @fences.sum(fence => fence.length())
+  @cartload - reed_taken(@fences, season)
+}
+
+fn Plan.is_overdrawn_by(self, fence: Fence, season: Season) -> Bool {
+  fence.stands_in(season) and fence.length() > @reed_left(season)
+}
+
+// Stops a new fence before the first later season whose cart it would overdraw.
+pub fn Plan.while_reed_lasts(self, fence: Fence) -> Fence {
+  claim result == Fence { ..fence, last_season: result.last_season }
+  claim every season: Season {
+    result.stands_in(season)
+      == (fence.stands_in(season) and every other: Season {
+        if Int(fence.first_season) < Int(other) <= Int(season) {
+          fence.length() <= @reed_left(other)
+        }
+      })
+  }
+
+  for season in Season.all {
+    if season != fence.first_season and @is_overdrawn_by(fence, season) {
+      return fence.during(fence.first_season, season.previous())
+    }
+  }
+
+  fence
 }
 
 pub fn Plan.refusal(self, fence: Fence) -> Refusal? {
-  if fence.length() > @reed_left() { return :not_enough_reed }
+  if Season.all.any(season => @is_overdrawn_by(fence, season)) { return :not_enough_reed }
   if fence.length() < shortest_fence { return :too_short }
   if fence.crosses(@camp) { :crosses_camp } else { none }
 }
 
 // Adds the fence, or else says why it can't.
 pub fn Plan.add(edit self, fence: Fence) -> Refusal? {
-  spec fits = 2 <= fence.length() <= old @reed_left() and not fence.crosses(old @camp)
+  spec fits = fence.length() >= 2 and not fence.crosses(old @camp) and every season: Season {
+    if fence.stands_in(season) { fence.length() <= (old self).reed_left(season) }
+  }
+
   claim (result is none) == fits
   claim @fences == if fits { old @fences + [fence] } else { old @fences }
   claim @cartload == old @cartload and @camp == old @camp
@@ -55,11 +91,24 @@ pub fn Plan.add(edit self, fence: Fence) -> Refusal? {
   refusal
 }
 
-pub fn Plan.remove(edit self, index: Size) {
+// Takes a fence down from this season on, which gives back all of its reed.
+pub fn Plan.remove(edit self, index: Size, season: Season) {
   require index < @fences.size
-  claim @reed_left() == old @reed_left() + (old @fences)[index].length()
-  claim @fences == (old @fences).without(index)
+
+  spec fence = (old @fences)[index]
+  claim every other: Season {
+    is_freed = fence.stands_in(other) and Int(other) >= Int(season)
+    @reed_left(other) == (old self).reed_left(other) + (if is_freed { fence.length() } else { 0 })
+  }
+
+  claim @fences
+    == (old @fences)[..index] + parts_before([fence], season) + (old @fences)[index + 1..]
+  claim parts_before(@fences, season) == parts_before(old @fences, season)
   claim @cartload == old @cartload and @camp == old @camp
 
-  _ = @fences.remove(index)
+  if @fences[index].part_before(season) is some(part) {
+    @fences[index] = part
+  } else {
+    _ = @fences.remove(index)
+  }
 }

@@ -33,7 +33,7 @@ task follow_other_tabs {
   if saved_plan() != @plan { load() }
 }
 
-pub fn pick_up(spot: Spot, reach: Size) { @draft = Draft(@plan, spot, reach: reach) }
+pub fn pick_up(spot: Spot, reach: Size) { @draft = Draft(@plan, :spring, spot, reach: reach) }
 
 pub fn drag_to(spot: Spot) {
   if edit @draft is some(draft) { draft.drag_to(spot, @plan) }
@@ -51,7 +51,7 @@ pub fn put_down() {
 }
 
 fn explain(refusal: Refusal, held: Draft) -> Text {
-  is_cart_empty = held.replaces is none and @plan.reed_left() < shortest_fence
+  is_cart_empty = held.replaces is none and @plan.reed_left(:spring) < shortest_fence
   if refusal == :crosses_camp {
     "A fence can't run through the camp."
   } else if refusal == :not_enough_reed or is_cart_empty {
@@ -63,7 +63,7 @@ fn explain(refusal: Refusal, held: Draft) -> Text {
 
 // Removes the fence in hand, or else the one that would be picked up at this spot.
 pub fn discard(spot: Spot) {
-  held = @draft.take() else Draft(@plan, spot)
+  held = @draft.take() else Draft(@plan, :spring, spot)
   if held.replaces is some(index) { remove(index) }
 }
 

@@ -33,6 +33,12 @@ pub fn Season.first_day(self) -> Day { @eve() + 1 }
 
 pub fn Season.is_before(self, other: Season) -> Bool { Int(self) < Int(other) }
 
+pub fn Season.previous(self) -> Season {
+  require self != :spring
+
+  Season.all[Int(self) - 1]
+}
+
 // The day before the season begins.
 pub fn Season.eve(self) -> Day { Int(self) * days_in_season }
 

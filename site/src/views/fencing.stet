@@ -59,7 +59,7 @@ pub view Fencing() {
 
   <div
     class="fencing"
-    class.over-fence={fence_near(planning.plan, @cursor) is not none}
+    class.over-fence={fence_near(planning.plan, :spring, @cursor) is not none}
     role="application"
     tabindex="0"
     aria-label="Fences. Arrow keys move, Enter starts or ends a fence, and Delete removes one."
