@@ -33,7 +33,8 @@ spec fn is_first_bare(evenings: [Desert], cell: Cell, first: Size?) -> Bool {
     and every day in 0..(first else evenings.size) { evenings[day].depth(cell) > 0 }
 }
 
-pub fn Year.run(dig: Dig, fences: [Fence]) -> Year {
+// Planning a season only needs the year `until` its eve.
+pub fn Year.run(dig: Dig, fences: [Fence], until: Day = days_in_year) -> Year {
   // Any fences on any dig give a year.
   claim never panics
   claim terminates
@@ -71,11 +72,12 @@ pub fn Year.run(dig: Dig, fences: [Fence]) -> Year {
   // early. The first one does.
   claim every day in 0..result.evenings.size - 1 { not is_burying_camp(result.evenings[day], dig) }
   claim result.is_camp_buried == result.evenings.any(desert => is_burying_camp(desert, dig))
-  claim result.is_camp_buried or result.evenings.size == days_in_year + 1
+  claim result.is_camp_buried or result.evenings.size == until + 1
+  claim result.evenings.size <= until + 1
 
   var desert = Desert(dig.first_depths(), dig.city)
   var evenings: List<Desert> = [desert]
-  for day in 1..days_in_year + 1 {
+  for day in 1..until + 1 {
     invariant evenings.size == day and evenings[day - 1] == desert
     invariant desert.other_sand.blown_in <= (day - 1) * most_blown_in_a_day
     invariant every past in 1..day {
@@ -118,6 +120,8 @@ spec fn is_days_work(
 }
 
 pub fn Year.last_day(self) -> Size { @evenings.size - 1 }
+
+pub fn Year.is_lost_by(self, day: Size) -> Bool { @is_camp_buried and day >= @last_day() }
 
 pub fn Year.is_discovered(self, room: Size, day: Size) -> Bool {
   @discoveries[room] is some(found_on) and found_on <= day
