@@ -103,10 +103,18 @@ h2 { margin: 0; font-size: 1.35rem; font-weight: 500 }
 /* Planning */
 
 .toolbar { display: flex; flex-wrap: wrap; align-items: center; justify-content: space-between; gap: 0.25rem; min-height: 2.5rem }
-.toolbar p { flex: 1; margin: 0; color: var(--muted-foreground); font-size: 0.9rem }
+
+.prompt { display: flex; flex: 1; flex-wrap: wrap; align-items: baseline; gap: 0 0.8rem }
+.prompt h3 { min-width: 8.2em; color: var(--gold) }
+.prompt p { margin: 0; color: var(--muted-foreground); font-size: 0.9rem }
+.prompt .trouble { color: var(--alarm) }
+
+.eve { position: absolute; left: 1.5cqw; bottom: 1.2cqw; font: 600 max(0.6rem, 1.5cqw) var(--font-heading) }
+.map.blank > :not(.fencing, .breeze) { visibility: hidden }
 
 .fencing { position: absolute; inset: 0; cursor: crosshair; touch-action: none; outline-offset: -3px }
 .fencing.over-fence { cursor: grab }
+.fencing[aria-disabled="true"] { cursor: not-allowed }
 
 .fence-length { padding: 0.2em 0.45em; border-radius: 1em; background: #3d2a14; color: #fffaf0 }
 
@@ -122,6 +130,7 @@ h2 { margin: 0; font-size: 1.35rem; font-weight: 500 }
 .fences { display: flex; flex-wrap: wrap; gap: 0.4rem; margin: 0; padding: 0; list-style: none }
 .fences:empty { display: none }
 .fences li { display: flex; align-items: center; margin: 0; padding-left: 0.7rem; border: 1px solid var(--border); border-radius: var(--radius) }
+.fences small { margin-left: 0.5rem; color: var(--muted-foreground) }
 
 /* The year */
 

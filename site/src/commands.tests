@@ -20,7 +20,7 @@ test "each key that the guide lists does its job, and none changes the fences on
   tab = open_tab("/")
   drag(tab, 10, 10, 10, 15)
   tab.press("ctrl+z")
-  expect tab.texts(css(".fences li")) == []
+  expect tab.texts(css(".fences .meters")) == []
   tab.press("ctrl+shift+z")
   tab.press("s")
   tab.press("ctrl+z")
@@ -30,5 +30,5 @@ test "each key that the guide lists does its job, and none changes the fences on
   tab.press("p")
   expect tab.is_visible("Pause")
   tab.click("Change the fences")
-  expect tab.texts(css(".fences li")) == ["5 m"]
+  expect tab.texts(css(".fences .meters")) == ["5 m"]
 }

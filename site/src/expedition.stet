@@ -1,6 +1,5 @@
 // The dig that's open, and the player's records for all of them.
 import storage
-import ./desert { Desert }
 import ./dig { Dig }
 import ./digs/all { digs }
 import ./fence { Fence }
@@ -9,7 +8,6 @@ import ./records { Record, Records }
 live saved = storage.slot("expedition", Records {})
 
 pub var dig = digs.first_where(it => it.id == @saved.value.last_opened) else digs[0]
-pub live first_desert = Desert(@dig.first_depths(), @dig.city)
 pub live saved_fences = record_for(@dig.id).fences
 
 pub fn record_for(id: Str) -> Record { @saved.value.for_dig(id) }

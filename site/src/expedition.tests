@@ -9,7 +9,7 @@ const inn_button = css("nav button:nth-child(1)")
 const potters_button = css("nav button:nth-child(2)")
 const temple_button = css("nav button:nth-child(3)")
 
-fn fence_list(tab: BrowserTab) -> List<Text> { tab.texts(css(".fences li")) }
+fn fence_list(tab: BrowserTab) -> List<Text> { tab.texts(css(".fences .meters")) }
 
 fn inn_stars(tab: BrowserTab) -> Text? {
   tab.attribute(css("nav button:nth-child(1) .stars"), "aria-label")

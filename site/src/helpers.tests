@@ -18,6 +18,20 @@ pub fn drag(tab: BrowserTab, x1: Int, y1: Int, x2: Int, y2: Int) {
   tab.pointer_up()
 }
 
+// Presses a season's button, such as "Autumn", and doesn't wait for its desert.
+pub fn press_season(tab: BrowserTab, title: Str) {
+  tab.click(css(".seasons button[aria-label^={title}]"))
+}
+
+pub fn wait_for_desert(tab: BrowserTab) {
+  expect becomes_true(1s, () => tab.count(css(".map.blank")) == 0)
+}
+
+pub fn plan_season(tab: BrowserTab, title: Str) {
+  press_season(tab, title)
+  wait_for_desert(tab)
+}
+
 // Starts the seasons, and stops the time-lapse at a day.
 pub fn run_to(tab: BrowserTab, day: Int) {
   tab.click("Start the seasons")

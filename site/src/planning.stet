@@ -1,30 +1,66 @@
-// The player's plan for the dig that's open, and the fence that's in their hand.
+// The player's plan for the dig that's open, the season that they're planning, and the fence that's
+// in their hand.
+import worker
 import extra/undo
 import widgets/toasts
 import ./draft { Draft }
 import ./expedition
-import ./fence { Fence }
+import ./fence { Fence, parts_before, standing_in }
 import ./grid { Spot }
-import ./plan { Plan, Refusal, shortest_fence }
+import ./outlook { Outlook }
+import ./plan { Plan, Refusal, reed_taken, shortest_fence }
+import ./weather { Season }
 
-pub var plan = saved_plan()
+// Whether the chosen season can be planned.
+pub type Readiness = ready | waiting | failed | camp_buried(day: Size)
+
+// A plan, with the season of the change that led to it.
+pub data Version { plan: Plan, changed_from: Season = :spring }
+
+var version = Version { plan: saved_plan() }
+pub var history = undo.History<Version>.new()
+pub var season = Season.spring
 pub var draft: Draft? = none
-pub var history = undo.History<Plan>.new()
+pub var outlook = first_outlook()
+var has_worker_failed = false
 
-// These count the fence in hand too.
-pub live fences = if @draft is some(draft) { draft.among(@plan) } else { @plan.fences }
-pub live reed_left = @plan.cartload - @fences.sum(fence => fence.length())
+pub live plan = @version.plan
+
+// These are the season's, and count the fence in hand too.
+pub live fences = standing_in(@draft?.among(@plan) else @plan.fences, @season)
+pub live reed_left = @plan.cartload - reed_taken(@fences, @season)
+
+// The day whose evening the season is planned on. It's none until the outlook has caught up.
+pub live eve = @outlook.evening_before(expedition.dig, @plan.fences, @season)
+
+pub live readiness = match @eve {
+  some(day) if @outlook.year.is_lost_by(day) => Readiness.camp_buried(day)
+  some(_) => Readiness.ready
+  none => if @has_worker_failed { Readiness.failed } else { Readiness.waiting }
+}
+
+pub live can_change = @readiness == :ready
+
+// No wind blows before spring, so this needs no worker.
+fn first_outlook() -> Outlook { Outlook(expedition.dig, [], :spring) }
 
 fn saved_plan() -> Plan {
   dig = expedition.dig
   Plan(dig.cartload, dig.camp, fences: expedition.saved_fences)
 }
 
+pub fn open_dig() {
+  @outlook = first_outlook()
+  choose_season(:spring)
+  load()
+}
+
 // Takes up the open dig's saved plan. Undo starts afresh, or it could erase another tab's work.
-pub fn load() {
+fn load() {
   @draft = none
   @history.clear()
-  @plan = saved_plan()
+  @version = Version { plan: saved_plan() }
+  try_again()
 }
 
 task follow_other_tabs {
@@ -33,7 +69,28 @@ task follow_other_tabs {
   if saved_plan() != @plan { load() }
 }
 
-pub fn pick_up(spot: Spot, reach: Size) { @draft = Draft(@plan, :spring, spot, reach: reach) }
+task look_ahead {
+  run while @readiness == :waiting
+  restart on @season, @plan.fences
+
+  (dig, planned, chosen) = (expedition.dig, @plan.fences, @season)
+  @outlook = await worker.run(() => Outlook(dig, planned, chosen)) else {
+    @has_worker_failed = true
+    return
+  }
+}
+
+pub fn try_again() { @has_worker_failed = false }
+
+pub fn choose_season(chosen: Season) {
+  @season = chosen
+  @draft = none
+  try_again()
+}
+
+pub fn pick_up(spot: Spot, reach: Size) {
+  if @can_change { @draft = Draft(@plan, @season, spot, reach: reach) }
+}
 
 pub fn drag_to(spot: Spot) {
   if edit @draft is some(draft) { draft.drag_to(spot, @plan) }
@@ -46,12 +103,12 @@ pub fn put_down() {
   if held.refusal(@plan) is some(refusal) {
     toasts.show(explain(refusal, held), kind: :info)
   } else {
-    replace_fences(held.among(@plan))
+    change(held.among(@plan), @season)
   }
 }
 
 fn explain(refusal: Refusal, held: Draft) -> Text {
-  is_cart_empty = held.replaces is none and @plan.reed_left(:spring) < shortest_fence
+  is_cart_empty = held.replaces is none and @plan.reed_left(@season) < shortest_fence
   if refusal == :crosses_camp {
     "A fence can't run through the camp."
   } else if refusal == :not_enough_reed or is_cart_empty {
@@ -63,33 +120,43 @@ fn explain(refusal: Refusal, held: Draft) -> Text {
 
 // Removes the fence in hand, or else the one that would be picked up at this spot.
 pub fn discard(spot: Spot) {
-  held = @draft.take() else Draft(@plan, :spring, spot)
+  held = @draft.take() else Draft(@plan, @season, spot)
   if held.replaces is some(index) { remove(index) }
 }
 
 pub fn remove(index: Size) {
-  var rest = copy @plan.fences
-  _ = rest.remove(index)
-  replace_fences(rest)
+  var rest = copy @plan
+  rest.remove(index, @season)
+  change(rest.fences, @season)
 }
 
-pub fn replace_fences(chosen: [Fence]) {
+pub fn clear() { change(parts_before(@plan.fences, @season), @season) }
+
+pub fn replace_fences(chosen: [Fence]) { change(chosen, :spring) }
+
+fn change(chosen: [Fence], changed_from: Season) {
+  if not @can_change { return }
   next = Plan(@plan.cartload, @plan.camp, fences: chosen)
-  @history.change(edit @plan, it => it = next)
-  finish_change()
+  if next != @plan {
+    @history.change(edit @version, it => it = Version { plan: next, changed_from })
+  }
+
+  finish_change(changed_from)
 }
 
 pub fn undo_change() {
-  if @history.undo(edit @plan) { finish_change() }
+  changed_from = @version.changed_from
+  if @can_change and @history.undo(edit @version) { finish_change(changed_from) }
 }
 
 pub fn redo_change() {
-  if @history.redo(edit @plan) { finish_change() }
+  if @can_change and @history.redo(edit @version) { finish_change(@version.changed_from) }
 }
 
 // A change of plan empties the hand, since a draft refers to the plan that it came from.
-fn finish_change() {
+fn finish_change(changed_from: Season) {
   @draft = none
+  @season = changed_from
   if not expedition.save_fences(@plan.fences) {
     load()
     toasts.show("Another tab had changed these fences. Here they are as it left them.", kind: :info)

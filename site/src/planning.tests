@@ -1,9 +1,9 @@
 import test_tabs { BrowserTab, css, open_blank_tab, open_tab }
-import ./helpers { color_of, drag, pixel_of, point_at_cell }
+import ./helpers { plan_season, color_of, drag, pixel_of, point_at_cell }
 
 with test_tabs
 
-fn fence_list(tab: BrowserTab) -> List<Text> { tab.texts(css(".fences li")) }
+fn fence_list(tab: BrowserTab) -> List<Text> { tab.texts(css(".fences .meters")) }
 fn cart(tab: BrowserTab) -> Text { tab.texts(css(".reed-left")).join("") }
 
 test "a drag plants a fence where it was drawn, and takes reed from the cart" {
@@ -91,7 +91,11 @@ test "a fence's lee is shown for the season that's picked" {
   tab = open_tab("/")
   drag(tab, 10, 10, 20, 20)
   expect color_of(tab, "#marks", 24, 18).a > 0 and color_of(tab, "#marks", 12, 18).a == 0
-  tab.click("Autumn: Strong north wind")
+
+  // It would be buried by autumn, so it goes up then instead.
+  tab.click("Clear")
+  plan_season(tab, "Autumn")
+  drag(tab, 10, 10, 20, 20)
   expect color_of(tab, "#marks", 24, 18).a == 0 and color_of(tab, "#marks", 12, 18).a > 0
   expect tab.attribute(css(".breeze"), "style") is some(style) and style.contains("90deg")
 }

@@ -4,7 +4,7 @@ import widgets/toasts
 import ./desert { Desert }
 import ./expedition
 import ./fence { standing_in, tops_of }
-import ./findings { Progress, progress_of, score }
+import ./findings { progress_of, score }
 import ./planning
 import ./weather { Season, season_of }
 import ./year { Year }
@@ -28,39 +28,42 @@ pub var day: Size = 0
 pub var is_playing = false
 pub var pace = Pace.steady
 pub var lens = Lens.time_lapse
-var season_in_planning = Season.spring
 
 pub live is_planning = @year is none and not start.running
 pub live last_day = @year?.last_day() else 0
 pub live is_over = @year is not none and @day == @last_day
-pub live season = if @year is none { @season_in_planning } else { season_of(@day) }
+pub live season = if @year is none { planning.season } else { season_of(@day) }
 pub live prevailing_wind = expedition.dig.climate.prevailing(@season)
-pub live rooms_found = @year?.rooms_found(@day) else 0
 
-// A year keeps the fences that it was run with, even if another tab changes the plan meanwhile.
-pub live fences_shown = standing_in(@year?.fences else planning.fences, @season)
+// While the player is planning, the page shows the year as far as their season's eve.
+pub live year_shown = @year else planning.outlook.year
+pub live day_shown = if @year is none { planning.eve else 0 } else { @day }
+pub live rooms_found = @year_shown.rooms_found(@day_shown)
 
 pub live progress = List.filled_by(expedition.dig.rooms.size, room => {
-  if @year is some(year) { progress_of(expedition.dig, year, room, @day) } else { Progress.unseen }
+  progress_of(expedition.dig, @year_shown, room, @day_shown)
 })
+
+// A season that can be planned shows its own fences, in place of those that stood on its eve.
+live is_plan_shown = @year is none and planning.can_change
+live season_of_fences = if @is_plan_shown { planning.season } else { season_of(@day_shown) }
+
+// A year keeps the fences that it was run with, even if another tab changes the plan meanwhile.
+pub live fences_shown = if @is_plan_shown {
+  planning.fences
+} else {
+  standing_in(@year_shown.fences, @season_of_fences)
+}
 
 // The evening that's on show, after up to so many of the ones before it.
 pub fn evenings(earlier: Size) -> List<Desert> {
-  if @year is some(year) {
-    year.evenings[max(@day - earlier, 0)..@day + 1]
-  } else {
-    [expedition.first_desert]
-  }
+  @year_shown.evenings[max(@day_shown - earlier, 0)..@day_shown + 1]
 }
 
 pub fn evening() -> Desert { evenings(0)[0] }
 
 pub fn fence_tops() -> List<u8> {
-  if @year is some(year) {
-    tops_of(@fences_shown, @season, year.evenings)
-  } else {
-    tops_of(@fences_shown, :spring, [expedition.first_desert])
-  }
+  tops_of(@fences_shown, @season_of_fences, @year_shown.evenings)
 }
 
 pub action start() {
@@ -100,7 +103,7 @@ pub fn set_pace(chosen: Pace) { @pace = chosen }
 pub fn look_through(chosen: Lens) { @lens = chosen }
 
 pub fn show_season(chosen: Season) {
-  if @year is none { @season_in_planning = chosen } else { seek(chosen.first_day()) }
+  if @year is none { planning.choose_season(chosen) } else { seek(chosen.first_day()) }
 }
 
 task play {

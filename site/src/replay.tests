@@ -6,7 +6,7 @@ with test_tabs
 
 fn heading(tab: BrowserTab) -> Text { tab.texts(css("h2")).join("") }
 
-fn day_shown(tab: BrowserTab) -> Int {
+fn slider_day(tab: BrowserTab) -> Int {
   tab.value("Day").to_int() else panic("the slider has a day")
 }
 
@@ -26,7 +26,7 @@ test "the time-lapse plays at its pace, pauses, stops at the end and replays" {
   tab.click("Play")
   wait(2s)
   tab.click("Pause")
-  paused_at = day_shown(tab)
+  paused_at = slider_day(tab)
   expect 125 <= paused_at <= 130
   wait(1s)
   expect heading(tab) == "Day {paused_at}"
@@ -51,7 +51,7 @@ test "the map shows the day that's chosen, and going back keeps the fences" {
 
   tab.type("Day", "170")
   tab.click("Change the fences")
-  expect tab.texts(css(".fences li")) == ["22 m"] and color_of(tab, "#dunes", 47, 29).a == 255
+  expect tab.texts(css(".fences .meters")) == ["22 m"] and color_of(tab, "#dunes", 47, 29).a == 255
 }
 
 test "fences can't be planted once the seasons have started" {
@@ -70,7 +70,7 @@ test "the slider can't go past the day when the camp was buried" {
   run_to(tab, 350)
   expect heading(tab) == "Day 282"
   tab.type("Day", "340")
-  expect day_shown(tab) == 282
+  expect slider_day(tab) == 282
 }
 
 test "the diary gives the day's own wind, and a fence fades as it's buried" {

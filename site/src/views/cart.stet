@@ -1,15 +1,21 @@
 // The controls that go with planning.
 import icons { Icon }
 import ../expedition
+import ../fence { Fence }
 import ../planning
 
 pub view PlanTools() {
-  <p>"Drag on the sand to plant a fence. Drag a fence, or either end, to move it."</p>
+  is_clear = planning.plan.fences.all(fence => fence.last_season.is_before(planning.season))
+
+  <div class="prompt" role="status" tabindex="-1">
+    <h3>"Planning {planning.season.name}"</h3>
+    <Instructions/>
+  </div>
   <button
     class="ghost icon"
     aria-label="Undo"
     data-tip="Undo"
-    disabled={not planning.history.can_undo()}
+    disabled={not (planning.can_change and planning.history.can_undo())}
     on.click={planning.undo_change()}
   >
     <Icon name={icons.undo_2}/>
@@ -18,34 +24,53 @@ pub view PlanTools() {
     class="ghost icon"
     aria-label="Redo"
     data-tip="Redo"
-    disabled={not planning.history.can_redo()}
+    disabled={not (planning.can_change and planning.history.can_redo())}
     on.click={planning.redo_change()}
   >
     <Icon name={icons.redo_2}/>
   </button>
-  <button
-    class="ghost"
-    disabled={planning.plan.fences.is_empty()}
-    on.click={planning.replace_fences([])}
-  >
+  <button class="ghost" disabled={not planning.can_change or is_clear} on.click={planning.clear()}>
     "Clear"
   </button>
 }
 
+view Instructions() {
+  match planning.readiness {
+    :ready => <p>"Drag on the sand to plant a fence. Drag a fence, or either end, to move it."</p>
+    :waiting => <p>
+      "Working out how the sand will lie. You can change the fences once it's ready."
+    </p>
+    :failed => <p class="trouble">
+      "The winds couldn't be loaded. Check your connection. "
+      <button class="link" on.click={planning.try_again()}>"Try again"</button>
+    </p>
+    :camp_buried(day) => <p class="trouble">
+      "The camp was buried on day {day}. Choose an earlier season to save it."
+    </p>
+  }
+}
+
 pub view Cart() {
+  // The season's fences, each with its place in the whole plan.
+  live listed = List
+    .filled_by(planning.plan.fences.size, index => (index, planning.plan.fences[index]))
+    .filter(((_, fence)) => fence.stands_in(planning.season))
+
   <label class="gauge">
-    <span>"Reed in the cart"</span>
+    <span>"Reed in the cart in {planning.season.name}"</span>
     <b class="reed-left">"{planning.reed_left} of {planning.plan.cartload} m"</b>
     <progress max={planning.plan.cartload} value={planning.reed_left}></progress>
   </label>
   <ul class="fences" tabindex="-1" aria-label="Your fences">
-    for i, fence in planning.plan.fences key i {
+    for row, (index, fence) in @listed key row {
       <li>
-        "{fence.length()} m"
+        <span class="meters">"{fence.length()} m"</span>
+        <small>{describe_seasons(fence)}</small>
         <button
           class="ghost icon small"
-          aria-label="Remove fence {i + 1}, of {fence.length()} m"
-          on.click={planning.remove(i)}
+          aria-label="Remove fence {row + 1}, of {fence.length()} m"
+          disabled={not planning.can_change}
+          on.click={planning.remove(index)}
         >
           <Icon name={icons.x}/>
         </button>
@@ -56,17 +81,31 @@ pub view Cart() {
   <Advice/>
 }
 
+fn describe_seasons(fence: Fence) -> Text {
+  (first, last) = (fence.first_season, fence.last_season)
+  match Int(last) - Int(first) {
+    0 => "{first.name} only"
+    1 => "{first.name} and {last.name}"
+    2 => "{first.name} to {last.name}"
+    else => "all year"
+  }
+}
+
 view Advice() {
   if planning.plan.fences.is_empty() {
     <p class="muted">
       "A fence heaps up a dune for about twelve meters downwind. Beyond that, the wind comes empty-handed, and digs. "
-      <button class="link" on.click={planning.replace_fences(expedition.dig.foremans_fences)}>
+      <button
+        class="link"
+        disabled={not planning.can_change}
+        on.click={planning.replace_fences(expedition.dig.foremans_fences)}
+      >
         "Ask the foreman"
       </button>
     </p>
   } else {
     <p class="muted">
-      "Sand will gather on the dotted ground, and the digging starts beyond it. Pick a season under the map to try its wind."
+      "Sand will gather on the dotted ground, and the digging starts beyond it. Pick a season under the map to plan it."
     </p>
   }
 
@@ -76,7 +115,11 @@ view Advice() {
     <p class="muted">
       "Your best here is {record.best_score.with_noun("room", "rooms")}. "
       if record.best_fences != planning.plan.fences {
-        <button class="link" on.click={planning.replace_fences(record.best_fences)}>
+        <button
+          class="link"
+          disabled={not planning.can_change}
+          on.click={planning.replace_fences(record.best_fences)}
+        >
           "Put those fences back"
         </button>
       }

@@ -20,7 +20,23 @@ pub view CampGauge() {
 }
 
 pub view Rooms() {
-  <h3>"{replay.rooms_found} of {expedition.dig.rooms.size} rooms discovered"</h3>
+  <h3><Tally/></h3>
+  <RoomList/>
+}
+
+// The list is folded away to leave room for the fences. The map marks the rooms that are found.
+pub view RoomsSoFar() {
+  <details class="so-far">
+    <summary><Tally/></summary>
+    <RoomList/>
+  </details>
+}
+
+view Tally() {
+  "{replay.rooms_found} of {expedition.dig.rooms.size} rooms discovered"
+}
+
+view RoomList() {
   <ol class="rooms">
     for i, progress in replay.progress key i {
       <li class.discovered={progress is :discovered(_)} class.bare={progress is :bare(_)}>

@@ -59,7 +59,8 @@ pub view Fencing() {
 
   <div
     class="fencing"
-    class.over-fence={fence_near(planning.plan, :spring, @cursor) is not none}
+    class.over-fence={fence_near(planning.plan, planning.season, @cursor) is not none}
+    aria-disabled={not planning.can_change}
     role="application"
     tabindex="0"
     aria-label="Fences. Arrow keys move, Enter starts or ends a fence, and Delete removes one."
@@ -73,24 +74,28 @@ pub view Fencing() {
       planning.let_go()
     }
   >
-    for i, fence in planning.fences key i {
-      (x, y) = fence.point_at(0.5)
-      <Pin
-        at={(x.clamp(2.5, F64(columns) - 2.5), y.clamp(1.2, F64(rows) - 1.2))}
-        class="fence-length"
-      >
-        "{fence.length()} m"
-      </Pin>
-    }
-    if planning.fences.is_empty() {
-      <Pin at={expedition.dig.foremans_fences[0].point_at(0.5)} class="invitation">
-        "Drag a fence" <br/> "across the wind"
-      </Pin>
-    }
+    if planning.can_change { <Lengths/> }
     <Pin at={@cursor.middle()} class="cursor" aria-live="polite">
       <span class="sr-only">"{@cursor.x} m east, {@cursor.y} m south"</span>
     </Pin>
   </div>
+}
+
+view Lengths() {
+  for i, fence in planning.fences key i {
+    (x, y) = fence.point_at(0.5)
+    <Pin
+      at={(x.clamp(2.5, F64(columns) - 2.5), y.clamp(1.2, F64(rows) - 1.2))}
+      class="fence-length"
+    >
+      "{fence.length()} m"
+    </Pin>
+  }
+  if planning.plan.fences.is_empty() and planning.draft is none {
+    <Pin at={expedition.dig.foremans_fences[0].point_at(0.5)} class="invitation">
+      "Drag a fence" <br/> "across the wind"
+    </Pin>
+  }
 }
 
 fn spot_under(event: PointerEvent) -> Spot {

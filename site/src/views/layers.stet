@@ -8,6 +8,7 @@ import ../paint/pen { Pen, fresh_pen }
 import ../paint/ruins
 import ../paint/sand_map
 import ../paint/site_plan
+import ../planning
 import ../replay
 import ../shelter { Terrain, lee_of_fences }
 
@@ -29,7 +30,7 @@ pub view Ground() {
 
 pub view Dunes() {
   task paint {
-    restart on expedition.dig.id, replay.day
+    restart on expedition.dig.id, replay.year_shown.fences, replay.day_shown
 
     await next_draw()
     pen = fresh_pen(document.element("canvas#dunes")) else return
@@ -68,7 +69,12 @@ pub view Marks() {
   live walls = expedition.dig.walls()
 
   task paint {
-    restart on expedition.dig.id, replay.fences_shown, replay.day, replay.season, replay.is_planning
+    restart on expedition.dig.id,
+      replay.year_shown.fences,
+      replay.day_shown,
+      replay.fences_shown,
+      replay.season,
+      replay.is_planning
 
     await next_draw()
     pen = fresh_pen(document.element("canvas#marks")) else return
@@ -87,20 +93,21 @@ pub view Marks() {
     width="1920"
     height="1200"
     role="img"
-    aria-label="A map of {expedition.dig.title} on day {replay.day}"
+    aria-label="A map of {expedition.dig.title} on day {replay.day_shown}"
   ></canvas>
 }
 
 fn paint_fences(pen: Pen) {
   desert = replay.evening()
   terrain = Terrain { depths: desert.depths(), fence_tops: replay.fence_tops() }
-  if replay.is_planning {
+  can_change = replay.is_planning and planning.can_change
+  if can_change {
     marks.paint_lee(pen, lee_of_fences(terrain, replay.prevailing_wind.heading))
   }
 
   for fence in replay.fences_shown {
     color = if fence.crosses(expedition.dig.camp) { "#c22f22" } else { "#3d2a14" }
     marks.paint_fence(pen, fence, terrain.fence_tops, desert, color)
-    if replay.is_planning { marks.paint_handles(pen, fence, color) }
+    if can_change { marks.paint_handles(pen, fence, color) }
   }
 }

@@ -1,5 +1,6 @@
 // The map, with the layers that suit what the player is doing.
 import ../expedition
+import ../planning
 import ../replay
 import ./breeze { Breeze }
 import ./fencing { Fencing }
@@ -12,7 +13,15 @@ const days_in_the_news = 20
 pub view DesertMap() {
   is_windy = replay.lens == :time_lapse and (replay.year is none or replay.is_playing)
 
-  <div class="map" class.in-year={replay.year is not none} class.faded={replay.lens == :sand_map}>
+  // Only the fencing layer stays while there's no desert to show, so that it keeps the focus.
+  is_blank = replay.year is none and planning.eve is none
+
+  <div
+    class="map"
+    class.blank={is_blank}
+    class.in-year={replay.year is not none}
+    class.faded={replay.lens == :sand_map}
+  >
     <Ground/>
     if replay.lens == :plan { <SitePlan/> } else { <Dunes/> }
     if is_windy { <Breeze wind={replay.prevailing_wind}/> }
@@ -20,6 +29,7 @@ pub view DesertMap() {
     if replay.lens == :sand_map { <SandMap/> }
     <Labels/>
     <div class="scale" aria-hidden="true"><span>"10 m"</span>"↑ N"</div>
+    if replay.year is none { <div class="eve">"Evening of day {replay.day_shown}"</div> }
     if replay.is_planning { <Fencing/> }
   </div>
 }
@@ -43,7 +53,9 @@ view Labels() {
     >
       "{i + 1}"
     </Pin>
-    if progress is :discovered(day) and replay.day < day + days_in_the_news {
+    if replay.year is not none
+        and progress is :discovered(day)
+        and replay.day < day + days_in_the_news {
       <Pin at={room.floor.middle()} class="news">{room.name}</Pin>
     }
   }

@@ -34,5 +34,5 @@ fn travel_to(dig: Dig) {
   if dig.id == expedition.dig.id { return }
   replay.back_to_planning()
   expedition.open(dig)
-  planning.load()
+  planning.open_dig()
 }

@@ -2,10 +2,11 @@
 import icons { Icon }
 import ../expedition
 import ../findings
+import ../planning
 import ../replay
 import ../year { burial_depth }
 import ./cart { Cart }
-import ./diary { CampGauge, Rooms, Verdict }
+import ./diary { CampGauge, Rooms, RoomsSoFar, Verdict }
 import ./finds { Finds }
 import ./ledger { Ledger }
 import ./timeline { describe }
@@ -33,6 +34,10 @@ view Briefing() {
       "Find {expedition.dig.targets[0]}, {expedition.dig.targets[1]} or {expedition.dig.targets[2]} rooms for one, two or three stars."
     </li>
   </ul>
+  if planning.season != :spring and planning.eve is not none {
+    <RoomsSoFar/>
+    <CampGauge/>
+  }
   <div class="stack" inert={not replay.is_planning}><Cart/></div>
   <button id="start" class="primary" aria-busy={replay.start.running} on.click={replay.start()}>
     <Icon name={icons.wind}/>
