@@ -50,11 +50,11 @@ h2 { margin: 0; font-size: 1.35rem; font-weight: 500 }
 .stage, .notebook { display: flex; flex-direction: column; gap: 0.5rem; min-width: 0 }
 .notebook { gap: 0.8rem; font-size: 0.9rem }
 .notebook p { margin: 0 }
+#start { position: sticky; bottom: 0.6rem; box-shadow: 0 0 0.4rem 0.4rem var(--background) }
 
 @media (max-width: 56rem) {
   .app { padding-inline: 0.6rem }
   .app > main { grid-template-columns: minmax(0, 1fr) }
-  #start { position: sticky; bottom: 0.6rem; box-shadow: 0 0 1rem 0.6rem var(--background) }
 }
 
 /* The map */

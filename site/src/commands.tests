@@ -7,6 +7,7 @@ test "the guide opens by its button or its key, and closes" {
   tab = open_tab("/")
   tab.click("How to play")
   expect tab.is_visible("How to dig with no shovel")
+  expect tab.is_visible("Planning season by season")
   tab.click("Close")
   expect not tab.is_visible("How to dig with no shovel")
   tab.press("?")

@@ -23,9 +23,27 @@ pub view Guide() {
         "The weather is the same on each try, so watch a year, move a fence, and run it again."
       </li>
     </ul>
+    <h3>"Planning season by season"</h3>
+    <p>
+      "Choose a season under the map to plan it. You'll see the sand as it will lie on the evening before, with dots where that season's fences and the dunes shelter it. A change starts with that season, and leaves the earlier ones as they were."
+    </p>
+    <ul>
+      <li>
+        "A new fence stands on the sand as it then lies. It stays to the year's end, or until a season that hasn't the reed for it."
+      </li>
+      <li>
+        "Each season has the whole cart. Remove a fence, and you get all of its reed back from this season on, even if it's buried."
+      </li>
+      <li>
+        "Moving or stretching a fence takes it down and plants a new one. Clear takes down every fence from this season on, including those that go up later."
+      </li>
+      <li>"Undo and Redo take you to the season of their change."</li>
+      <li>"If the camp is buried before a season begins, go back and change an earlier one."</li>
+      <li>"Planning earns no stars. Start the seasons, and play or skip to the year's end."</li>
+    </ul>
     <h3>"Keys"</h3>
     <p>
-      "On the map, the arrows move a cursor, and Shift makes it stride. Enter picks up or puts down a fence, Escape drops it, and Delete removes one."
+      "Tab goes from the map to the seasons, and Enter chooses one. On the map, the arrows move a cursor, and Shift makes it stride. Enter picks up or puts down a fence, Escape drops it, and Delete removes one."
     </p>
     <shortcuts.Sheet commands={commands.all}/>
   </dialog.Dialog>
