@@ -90,13 +90,13 @@ test "Undo and Redo step through the changes, including Clear" {
 test "a fence's lee is shown for the season that's picked" {
   tab = open_tab("/")
   drag(tab, 10, 10, 20, 20)
-  expect color_of(tab, "#marks", 24, 18).a > 0 and color_of(tab, "#marks", 12, 18).a == 0
+  expect color_of(tab, "#marks", 22, 18).a > 0 and color_of(tab, "#marks", 12, 18).a == 0
 
   // It would be buried by autumn, so it goes up then instead.
   tab.click("Clear")
   plan_season(tab, "Autumn")
   drag(tab, 10, 10, 20, 20)
-  expect color_of(tab, "#marks", 24, 18).a == 0 and color_of(tab, "#marks", 12, 18).a > 0
+  expect color_of(tab, "#marks", 22, 18).a == 0 and color_of(tab, "#marks", 12, 18).a > 0
   expect tab.attribute(css(".breeze"), "style") is some(style) and style.contains("90deg")
 }
 

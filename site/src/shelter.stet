@@ -47,16 +47,3 @@ fn is_in_lee(tops: [u8], highest: u8, heading: Heading, cell: Cell) -> Bool {
 
   false
 }
-
-// The cells that the fences shelter, and that would be open without them.
-pub fn lee_of_fences(terrain: Terrain, heading: Heading) -> List<Cell> {
-  fenced = find_shelter(terrain, heading)
-  unfenced =
-    find_shelter(Terrain { ..terrain, fence_tops: List.filled(cell_count, u8(0)) }, heading)
-  var cells = List<Cell>()
-  for cell in 0..cell_count {
-    if fenced[cell] and not unfenced[cell] { cells.push(cell) }
-  }
-
-  cells
-}

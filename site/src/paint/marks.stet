@@ -28,10 +28,13 @@ pub fn paint_strings(pen: Pen, floors: [Area]) {
   pen.set_line_dash([])
 }
 
-pub fn paint_lee(pen: Pen, cells: [Cell]) {
-  for cell in cells {
+// Bare ground is darker than sand, so its dots are pale.
+pub fn paint_shelter(pen: Pen, sheltered: [Bool], desert: Desert) {
+  for cell, is_sheltered in sheltered {
+    if not is_sheltered { continue }
     (x, y) = Spot.of_cell(cell).middle()
-    fill_disc(pen, x, y, 0.2, "rgb(110 45 25 / 0.5)")
+    color = if desert.depth(cell) == 0 { "rgb(253 230 180 / 0.9)" } else { "rgb(110 45 25 / 0.5)" }
+    fill_disc(pen, x, y, 0.2, color)
   }
 }
 

@@ -10,7 +10,7 @@ import ../paint/sand_map
 import ../paint/site_plan
 import ../planning
 import ../replay
-import ../shelter { Terrain, lee_of_fences }
+import ../shelter { Terrain, find_shelter }
 
 // The relief is averaged with this many earlier days.
 const steadying_days = 3
@@ -102,7 +102,7 @@ fn paint_fences(pen: Pen) {
   terrain = Terrain { depths: desert.depths(), fence_tops: replay.fence_tops() }
   can_change = replay.is_planning and planning.can_change
   if can_change {
-    marks.paint_lee(pen, lee_of_fences(terrain, replay.prevailing_wind.heading))
+    marks.paint_shelter(pen, find_shelter(terrain, replay.prevailing_wind.heading), desert)
   }
 
   for fence in replay.fences_shown {
