@@ -278,6 +278,7 @@ test "fences that were saved without seasons stand all year, and the best score 
   tab.store(:local, "expedition", `{"last_opened":"inn","digs":{"inn":` + record + `}}`)
   tab.visit("/")
   expect inn_stars(tab) == "3 of 3 stars" and not tab.is_visible("Put those fences back")
+  expect tab.texts(css(".fences small")) == ["all year", "all year"]
   run_to(tab, 360)
   expect tab.texts(css(".rooms small"))
     == [85, 143, 184, 267, 221, 279, 276, 269, 305, 340].map(day => "found on day {day}")

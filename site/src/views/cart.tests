@@ -1,5 +1,5 @@
-import test_tabs { BrowserTab, css, open_tab }
-import ../helpers { plan_season, color_of, drag, press_season, run_to, wait_for_desert }
+import test_tabs { BrowserTab, css, open_blank_tab, open_tab }
+import ../helpers { plan_season, color_of, drag, pixel_of, press_season, run_to, wait_for_desert }
 
 with test_tabs
 
@@ -129,4 +129,163 @@ test "a season that begins after the camp is buried can't be planned, and keeps 
   expect fence_list(tab) == ["30 m, winter only"] and is_fence_drawn(tab, 50, 5)
   tab.click("Clear")
   expect tab.is_visible("Ask the foreman")
+}
+
+test "a fence that's planted again is a new one, and Undo and Redo show their change's season" {
+  set_time_limit(240s)
+  tab = open_tab("/")
+  plan_season(tab, "Summer")
+  tab.click("Ask the foreman")
+  expect season_shown(tab) == "Planning spring; Evening of day 0"
+  plan_season(tab, "Summer")
+  tab.click("Remove fence 1, of 16 m")
+  expect fence_list(tab) == [] and text_of(tab, ".reed-left") == "50 of 50 m"
+  expect tab.is_disabled("Clear") and not tab.is_visible("Ask the foreman")
+  plan_season(tab, "Spring")
+  expect fence_list(tab) == ["16 m, spring only"]
+
+  run_to(tab, 90)
+  expect is_fence_drawn(tab, 24, 14)
+  tab.type("Day", "91")
+  expect color_of(tab, "#marks", 24, 14).a == 0
+  tab.click("Skip to the end")
+  expect text_of(tab, ".room-number.discovered") == "2; 3; 5; 9; 10"
+
+  tab.click("Change the fences")
+  plan_season(tab, "Summer")
+  drag(tab, 24, 14, 24, 30)
+  run_to(tab, 360)
+  expect text_of(tab, ".room-number.discovered") == "2; 3; 4; 5; 8; 9"
+
+  tab.click("Change the fences")
+  plan_season(tab, "Winter")
+  for (button, season, fences) in [
+    ("Undo", "summer", ""),
+    ("Undo", "summer", "16 m, all year"),
+    ("Undo", "spring", ""),
+    ("Redo", "spring", "16 m, all year"),
+    ("Redo", "summer", ""),
+    ("Redo", "summer", "16 m, summer to winter"),
+  ] {
+    tab.click(button)
+    expect tab.is_visible("Planning {season}") and fence_list(tab).join("") == fences
+  }
+}
+
+test "a new fence gives way to a later one, and seasons are kept across reloads and tabs" {
+  set_time_limit(240s)
+  tab = open_tab("/")
+  plan_season(tab, "Autumn")
+  drag(tab, 40, 5, 70, 5)
+  plan_season(tab, "Spring")
+  expect fence_list(tab) == [] and not is_fence_drawn(tab, 50, 5) and not tab.is_disabled("Clear")
+  drag(tab, 10, 5, 10, 25)
+  expect fence_list(tab) == ["20 m, all year"]
+  tab.click("Undo")
+  drag(tab, 10, 5, 10, 26)
+  expect fence_list(tab) == ["21 m, spring and summer"] and reed_by_season(tab) == [29, 29, 20, 20]
+  plan_season(tab, "Summer")
+  tab.click("Clear")
+  expect reed_by_season(tab) == [29, 50, 50, 50]
+  tab.reload()
+  expect reed_by_season(tab) == [29, 50, 50, 50]
+  expect fence_list(open_tab("/")) == ["21 m, spring only"]
+}
+
+test "a fence that's moved in autumn stays where it was until then, and one Undo brings it back" {
+  set_time_limit(240s)
+  tab = open_tab("/")
+  drag(tab, 10, 5, 10, 25)
+  plan_season(tab, "Autumn")
+  drag(tab, 10, 15, 10, 15)
+  expect fence_list(tab) == ["20 m, all year"]
+  drag(tab, 10, 15, 14, 15)
+  for (season, column) in [("Winter", 14), ("Autumn", 14), ("Summer", 10), ("Spring", 10)] {
+    plan_season(tab, season)
+    expect [10, 14].filter(x => is_fence_drawn(tab, x, 5)) == [column]
+    expect text_of(tab, ".reed-left") == "30 of 50 m"
+  }
+
+  tab.click("Undo")
+  expect tab.is_visible("Planning autumn") and fence_list(tab) == ["20 m, all year"]
+
+  // Putting it down where it was isn't a step, so there's still the move to redo.
+  drag(tab, 10, 15, 10, 15)
+  tab.click("Redo")
+  expect fence_list(tab) == ["20 m, autumn and winter"]
+}
+
+test "the temple's reed can be used twice, and the best plan comes back with its seasons" {
+  set_time_limit(240s)
+  tab = open_tab("/")
+  tab.click(css("nav button:nth-child(3)"))
+  drag(tab, 16, 4, 16, 40)
+  plan_season(tab, "Autumn")
+  tab.click("Remove fence 1, of 36 m")
+  drag(tab, 84, 24, 84, 56)
+  drag(tab, 62, 2, 80, 20)
+  expect reed_by_season(tab) == [44, 44, 22, 22]
+  run_to(tab, 360)
+  expect tab.is_visible("13 of 13 rooms discovered") and tab.count(css("nav .earned")) == 3
+
+  tab.click("Change the fences")
+  tab.click("Clear")
+  tab.reload()
+  plan_season(tab, "Summer")
+  expect tab.is_visible("Ask the foreman")
+  tab.click("Put those fences back")
+  expect tab.is_visible("Planning spring") and fence_list(tab) == ["36 m, spring and summer"]
+  plan_season(tab, "Autumn")
+  expect fence_list(tab) == ["32 m, autumn and winter", "26 m, autumn and winter"]
+
+  // The list's first fence isn't the plan's first.
+  tab.click("Remove fence 1, of 32 m")
+  expect fence_list(tab) == ["26 m, autumn and winter"]
+}
+
+test "another tab's change to an earlier season brings a new desert, even while one is on its way" {
+  set_time_limit(240s)
+  (first, second) = (open_tab("/"), open_tab("/"))
+  plan_season(first, "Autumn")
+  expect first.is_visible("0 of 10 rooms discovered") and color_of(first, "#dunes", 47, 29).a == 255
+  drag(second, 24, 14, 24, 18)
+  expect first.is_visible(waiting)
+  drag(second, 24, 18, 24, 36)
+  wait_for_desert(first)
+  expect season_shown(first) == "Planning autumn; Evening of day 180"
+  expect gauges(first) == "7 of 10 rooms discovered; 2.6 of 10 slabs; 28 of 50 m"
+  expect color_of(first, "#dunes", 47, 29).a == 0
+
+  first.click("Clear")
+  expect second.is_visible("Planning spring") and fence_list(second) == ["22 m, spring and summer"]
+}
+
+test "a season is chosen and planned by keyboard" {
+  set_time_limit(120s)
+  tab = open_tab("/")
+  tab.focus(css(".fencing"))
+  for key in "enter shift+down enter tab tab enter".words() { tab.press(key) }
+  wait_for_desert(tab)
+  for key in "shift+tab shift+tab enter down enter".words() { tab.press(key) }
+  expect fence_list(tab) == ["6 m, summer to winter"]
+  tab.press("delete")
+  expect fence_list(tab) == []
+  for key in ["tab", "enter"] { tab.press(key) }
+  expect fence_list(tab) == ["5 m, spring only"]
+}
+
+test "a season is chosen and planned by touch, on a phone" {
+  set_time_limit(120s)
+  tab = open_blank_tab()
+  tab.add_touch_screen()
+  tab.resize(360, 740)
+  tab.visit("/")
+  tab.tap("Summer: Strong west wind")
+  wait_for_desert(tab)
+  (from, to) = (pixel_of(tab, 10, 10), pixel_of(tab, 10, 22))
+  tab.finger_down(css(".map"), from.0, from.1)
+  tab.finger_move(css(".map"), to.0, to.1)
+  tab.finger_up()
+  expect fence_list(tab) == ["12 m, summer to winter"]
+    and not tab.overflows_horizontally(css("html"))
 }
