@@ -1,7 +1,8 @@
 #!/usr/bin/env python3
 """Plays the largest dig on the built site, in Chromium.
 
-A page test has no real worker, so only this shows that a whole year gets into one and back.
+A page test has no real worker, so only this shows that a season's desert and a whole year get
+into one and back.
 The worker's script is out of reach at first, so it also shows that the player can try again.
 """
 import functools
@@ -36,7 +37,11 @@ const button = label => element("button", label);
 await button("Remove fence 1");
 (await button("Start the seasons")).click();
 await element("[data-kind=error]", "The winds couldn't be loaded.");
+(await button("Winter")).click();
+const retry = await button("Try again");
 await fetch("/reconnect");
+retry.click();
+const eve = (await element(".so-far summary", "discovered")).textContent;
 
 const started = performance.now();
 (await button("Start the seasons")).click();
@@ -45,7 +50,7 @@ const seconds = (performance.now() - started) / 1000;
 skip.click();
 await button("Replay");
 const rooms = texts(".rooms .discovered small");
-await fetch("/report", { method: "POST", body: JSON.stringify({ rooms, seconds }) });
+await fetch("/report", { method: "POST", body: JSON.stringify({ eve, rooms, seconds }) });
 """
 
 EXPECTED = [f"found on day {day}" for day in (287, 144, 339, 277)]
@@ -117,5 +122,7 @@ if not chromium:
 
 report = play(chromium)
 print(f"the year took {report['seconds']:.2f} s")
+if report["eve"] != "1 of 13 rooms discovered":
+    sys.exit(f"expected one room before winter, but the page shows {report['eve']}")
 if report["rooms"] != EXPECTED:
     sys.exit(f"expected {EXPECTED}, but the page shows {report['rooms']}")

@@ -1,3 +1,4 @@
+import random
 import ./fence { between }
 import ./grid { Area }
 
@@ -82,4 +83,64 @@ test "a press passes over a fence that isn't standing" {
   season = each(Season.spring, Season.autumn)
   expect dragged_in(season, [fence], [(10, 15), (15, 15)])
     == [fence, between(10, 15, 15, 15).during(season, :winter)]
+}
+
+// A slow model of a plan, in which a fence has a list of its seasons' numbers.
+data Planted { from: Spot, to: Spot, seasons: List<Int> }
+
+fn reed_in_model(model: [Planted], season: Int) -> Int {
+  30 - model
+    .filter(it => it.seasons.has(season))
+    .sum(it => Fence { from: it.from, to: it.to }.length())
+}
+
+// The model is told where the hand put the fence, and works out the rest.
+fn put_down_in_model(edit model: List<Planted>, held: Fence, replaces: Size?, season: Int) {
+  var last = 3, seasons = List<Int>()
+  if replaces is some(index) {
+    if (model[index].from, model[index].to) == (held.from, held.to) { return }
+    last = model[index].seasons.max() else panic("a fence has a season")
+    model[index].seasons.retain(it => it < season)
+  }
+
+  for later in season..=last {
+    if held.length() > reed_in_model(model, later) { break }
+    seasons.push(later)
+  }
+
+  expect seasons.has(season)
+  model.insert(replaces else model.size, Planted { from: held.from, to: held.to, seasons })
+}
+
+test "planting, moving, removing and clearing in any order match a model" (seed: u32) {
+  var plan = Plan(30, camp), model = List<Planted>(), rng = random.new(seed)
+  for _ in 0..40 {
+    season = Season.all[rng.below(4)]
+    var draft = Draft(plan, season, Spot { x: rng.below(16), y: rng.below(16) })
+    step = rng.below(12)
+    var fences = copy plan.fences
+    if step == 0 {
+      fences = parts_before(plan.fences, season)
+      for edit planted in model { planted.seasons.retain(it => it < Int(season)) }
+    } else if step < 3 and draft.replaces is some(index) {
+      fences = draft.rest_of(plan).fences
+      model[index].seasons.retain(it => it < Int(season))
+    } else {
+      if step > 3 {
+        draft.drag_to(Spot { x: rng.below(16), y: rng.below(16) }, plan)
+      }
+
+      expect (draft.refusal(plan) is none) == (draft.fence.length() >= 2)
+      if draft.fence.length() < 2 { continue }
+      fences = draft.among(plan)
+      put_down_in_model(edit model, draft.fence.in_order(), draft.replaces, Int(season))
+    }
+
+    plan = Plan(30, camp, fences: fences)
+    model.retain(planted => not planted.seasons.is_empty())
+    expect model == plan.fences.map(fence => {
+      seasons = [0, 1, 2, 3].filter(it => fence.stands_in(Season.all[it]))
+      Planted { from: fence.from, to: fence.to, seasons }
+    })
+  }
 }
