@@ -105,7 +105,8 @@ pub fn Draft.drag_to(edit self, spot: Spot, plan: Plan) {
 
   @fence = match @grip {
     :end => Fence { ..@fence, to: spot }.cut_to(@rest_of(plan).reed_left(@season()))
-    :whole(picked_up, at) => picked_up.shifted(spot.x - at.x, spot.y - at.y)
+    :whole(picked_up, at) =>
+      picked_up.shifted(spot.x - at.x, spot.y - at.y).during(@season(), @fence.last_season)
   }
 }
 
@@ -114,6 +115,9 @@ pub fn Draft.refusal(self, plan: Plan) -> Refusal? { @rest_of(plan).refusal(@as_
 // The plan's fences as they'd be if this one were put down now.
 pub fn Draft.among(self, plan: Plan) -> List<Fence> {
   claim parts_before(result, @season()) == parts_before(plan.fences, @season())
+
+  spec is_put_back = @replaces is some(index) and @fence.has_same_ends(plan.fences[index])
+  claim if is_put_back { result == plan.fences } else { result.has(@as_planted(plan)) }
 
   // A fence that's accepted never costs the plan another, even one that goes up later.
   claim if @refusal(plan) is none { is_fair(result, plan.cartload, plan.camp) }

@@ -50,11 +50,21 @@ pub fn parts_before(fences: [Fence], season: Season) -> List<Fence> {
   fences.filter_map(fence => fence.part_before(season))
 }
 
+// Clearing from one season on leaves nothing standing then, and the earlier seasons as they were.
+pub proof fn clearing_keeps_the_past(fences: [Fence], season: Season) {
+  spec cleared = parts_before(fences, season)
+  claim every fence in cleared { Int(fence.last_season) < Int(season) }
+  claim parts_before(cleared, season) == cleared
+
+  if fences.size > 0 { clearing_keeps_the_past(fences[..fences.size - 1], season) }
+}
+
 // The meters of reed that it takes, which is its length rounded up.
 pub fn Fence.length(self) -> Size {
   spec squared = (@to.x - @from.x) * (@to.x - @from.x) + (@to.y - @from.y) * (@to.y - @from.y)
   claim result * result >= squared
   claim result == 0 or (result - 1) * (result - 1) < squared
+  claim result <= 112  // That's from one corner of the map to the other.
 
   var meters = 0
   while meters * meters < @length_squared() { meters += 1 }
@@ -199,6 +209,17 @@ spec fn top_at(fence: Fence, season: Season, evenings: [Desert], cell: Cell) -> 
   is_standing = Int(fence.first_season) <= Int(season) <= Int(fence.last_season)
   if not (is_standing and fence.cells().has(cell)) { return 0 }
   min(evenings[90 * Int(fence.first_season)].depth(cell) + 12, 255)
+}
+
+// Taking fences down from one season on changes no top in an earlier one.
+pub proof fn earlier_tops_stay(fences: [Fence], later: Season, season: Season, evenings: [Desert]) {
+  require season.is_before(later) and season.eve() < evenings.size
+  claim tops_of(parts_before(fences, later), season, evenings) == tops_of(fences, season, evenings)
+
+  spec parts = parts_before(fences, later)
+  prove every cell: Cell {
+    tops_of(parts, season, evenings)[cell] == tops_of(fences, season, evenings)[cell]
+  }
 }
 
 pub fn between(x1: Int, y1: Int, x2: Int, y2: Int) -> Fence {

@@ -2,9 +2,10 @@
 import ./dig { Dig }
 import ./fence { Fence, parts_before }
 import ./weather { Season }
-import ./year { Year }
+import ./year { Year, earlier_days_stay }
 
 pub type Outlook { dig: Dig, season: Season, pub readonly year: Year }
+  claim Year.run(@dig, @year.fences, until: @season.eve()) returns _
   claim @year == Year.run(@dig, @year.fences, until: @season.eve())
 
 pub fn Outlook.new(dig: Dig, fences: [Fence], season: Season) -> Outlook {
@@ -17,8 +18,7 @@ pub fn Outlook.new(dig: Dig, fences: [Fence], season: Season) -> Outlook {
 // outlook doesn't reach that far, or was worked out from other fences in the earlier seasons.
 pub fn Outlook.evening_before(self, dig: Dig, fences: [Fence], season: Season) -> Size? {
   // The desert that's planned on is the one that the whole year then has.
-  spec whole = Year.run(dig, fences)
-  claim if result is some(day) {
+  claim if result is some(day) and Year.run(dig, fences) returns whole {
     day == min(90 * Int(season), whole.last_day())
       and day <= @year.last_day()
       and every past in 0..=day { @year.evenings[past] == whole.evenings[past] }
@@ -26,5 +26,6 @@ pub fn Outlook.evening_before(self, dig: Dig, fences: [Fence], season: Season) -
 
   if dig != @dig or @season.is_before(season) { return none }
   if parts_before(fences, season) != parts_before(@year.fences, season) { return none }
+  proof earlier_days_stay(dig, @year.fences, fences, season, @season.eve())
   min(season.eve(), @year.last_day())
 }

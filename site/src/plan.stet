@@ -35,7 +35,16 @@ pub fn Plan.new(cartload: Size, camp: Area, fences: [Fence] = []) -> Plan {
   claim if is_fair(fences, cartload, camp) { result.fences == fences }
 
   var plan = Plan { cartload, camp, fences: [] }
-  for fence in fences { _ = plan.add(fence) }
+  for at, fence in fences {
+    invariant if is_fair(fences, cartload, camp) { plan.fences == fences[..at] }
+
+    prove every season: Season {
+      reed_taken(fences[..at + 1], season) <= reed_taken(fences, season)
+    }
+
+    _ = plan.add(fence)
+  }
+
   plan
 }
 

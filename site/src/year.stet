@@ -2,10 +2,10 @@
 import ./desert { Desert, most_blown_in_a_day }
 import ./dig { Dig }
 import ./discovery { discovery_day, stayed_bare }
-import ./fence { Fence, tops_of }
+import ./fence { Fence, earlier_tops_stay, parts_before, tops_of }
 import ./grid { Area, Cell, cell_count }
 import ./shelter { Terrain, is_sheltered }
-import ./weather { Climate, Day, days_in_year, season_of }
+import ./weather { Climate, Day, Season, days_in_year, season_of }
 
 // The camp is lost when its sand is this many slabs deep on average.
 pub const burial_depth = 10
@@ -117,6 +117,56 @@ spec fn is_days_work(
   after == before.next_evening(wind, tops, climate.luck_on(day)) and every cell: Cell {
     if is_sheltered(dawn, wind.heading, cell) { after.keeps_cover(before, cell) }
   }
+}
+
+// Changing the fences from one season on never changes an earlier day, nor whether it's reached.
+// Neither does stopping the year once that season's eve has come.
+pub proof fn earlier_days_stay(
+  dig: Dig,
+  fences: [Fence],
+  changed: [Fence],
+  season: Season,
+  until: Day,
+) {
+  require parts_before(fences, season) == parts_before(changed, season) and season.eve() <= until
+
+  spec one = Year.run(dig, fences, until: until)
+  spec other = Year.run(dig, changed)
+  spec eve = min(season.eve(), one.last_day())
+  claim eve == min(season.eve(), other.last_day())
+    and every day in 0..=eve { one.evenings[day] == other.evenings[day] }
+
+  spec reached = min(eve, other.last_day())
+  same_days_follow(one.evenings, other.evenings, dig.climate, fences, changed, season, reached)
+  prove one.evenings[reached] == other.evenings[reached]
+}
+
+proof fn same_days_follow(
+  one: [Desert],
+  other: [Desert],
+  climate: Climate,
+  fences: [Fence],
+  changed: [Fence],
+  season: Season,
+  day: Day,
+) {
+  require parts_before(fences, season) == parts_before(changed, season)
+  require day <= season.eve() and day < one.size and day < other.size and one[0] == other[0]
+  require every past in 1..=day { is_days_work(one[..past], one[past], climate, fences, past) }
+  require every past in 1..=day {
+    is_days_work(other[..past], other[past], climate, changed, past)
+  }
+
+  claim every past in 0..=day { one[past] == other[past] }
+
+  if day == 0 { return }
+  same_days_follow(one, other, climate, fences, changed, season, day - 1)
+  prove one[..day] == other[..day]
+  earlier_tops_stay(fences, season, season_of(day), one[..day])
+  earlier_tops_stay(changed, season, season_of(day), one[..day])
+  prove is_days_work(one[..day], one[day], climate, fences, day)
+  prove is_days_work(one[..day], other[day], climate, changed, day)
+  prove one[day] == other[day]
 }
 
 pub fn Year.last_day(self) -> Size { @evenings.size - 1 }
