@@ -215,11 +215,6 @@ spec fn top_at(fence: Fence, season: Season, evenings: [Desert], cell: Cell) -> 
 pub proof fn earlier_tops_stay(fences: [Fence], later: Season, season: Season, evenings: [Desert]) {
   require season.is_before(later) and season.eve() < evenings.size
   claim tops_of(parts_before(fences, later), season, evenings) == tops_of(fences, season, evenings)
-
-  spec parts = parts_before(fences, later)
-  prove every cell: Cell {
-    tops_of(parts, season, evenings)[cell] == tops_of(fences, season, evenings)[cell]
-  }
 }
 
 pub fn between(x1: Int, y1: Int, x2: Int, y2: Int) -> Fence {

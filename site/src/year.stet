@@ -138,7 +138,6 @@ pub proof fn earlier_days_stay(
 
   spec reached = min(eve, other.last_day())
   same_days_follow(one.evenings, other.evenings, dig.climate, fences, changed, season, reached)
-  prove one.evenings[reached] == other.evenings[reached]
 }
 
 proof fn same_days_follow(
@@ -161,12 +160,8 @@ proof fn same_days_follow(
 
   if day == 0 { return }
   same_days_follow(one, other, climate, fences, changed, season, day - 1)
-  prove one[..day] == other[..day]
   earlier_tops_stay(fences, season, season_of(day), one[..day])
   earlier_tops_stay(changed, season, season_of(day), one[..day])
-  prove is_days_work(one[..day], one[day], climate, fences, day)
-  prove is_days_work(one[..day], other[day], climate, changed, day)
-  prove one[day] == other[day]
 }
 
 pub fn Year.last_day(self) -> Size { @evenings.size - 1 }
