@@ -13,8 +13,9 @@ It's written in Stet, whose pages are experimental. It has only been tried in Ch
 
 1. Choose one of the three digs, and read its winds under the map.
 2. Drag on the sand to plant a fence across the wind, about fifteen meters upwind of the rooms. Drag a fence or its ends to move it. The keyboard works too, and "How to play" lists the keys.
-3. Start the seasons. You can pause or rewind, and see any day as a **time-lapse**, as a **plan** of everything glimpsed so far, or as a **map** of where the sand that covered the city has gone.
-4. Change the fences and try again. The weather is the same each time. The browser keeps your fences, and the best year that you've played or skipped to its end.
+3. Choose a later season under the map, to see the sand as it will lie by then. Plant, move or remove fences from that season on.
+4. Start the seasons. You can pause or rewind, and see any day as a **time-lapse**, as a **plan** of everything glimpsed so far, or as a **map** of where the sand that covered the city has gone.
+5. Change the fences and try again. The weather is the same each time. The browser keeps your fences, and the best year that you've played or skipped to its end.
 
 ## Its rules
 
@@ -62,8 +63,9 @@ A dig opens on spring, and "Change the fences" returns to the season last planne
 **Shelter** (shelter, fence, weather, desert, year)
 - The shelter that's found is just what the rule above describes.
 - Each slab that moves on the map is either blown downwind from a spot that was open and had sand at dawn, or slides to the next cell down a step of more than two slabs. The wind lifts at most one slab a day from each spot.
-- Each evening of a year comes from the one before by those moves and the sand that blows in, and nothing else, under that day's wind and the fences that the year was given. On no day is a sheltered spot laid bare.
-- A day's wind is within an eighth of a circle of its season's. Fences stand on their own cells and nowhere else, and those run from end to end with no gap.
+- Each evening of a year comes from the one before by those moves and the sand that blows in, and nothing else, under that day's wind and the fences that stand in its season. So putting up or taking down a fence moves no sand. On no day is a sheltered spot laid bare.
+- A day's wind is within an eighth of a circle of its season's. Fences stand on their own cells and in their own seasons, and their cells run from end to end with no gap.
+- A cell's top is the highest of its standing fences', each 12 slabs above the sand on the evening before it went up, and 255 at most.
 
 **Rooms and the score** (discovery, year, findings, records)
 - A room is discovered on the first day by which its floor has been bare for the dig's required days, and otherwise never. The wind lifts nothing from ground that was bare at dawn, and a slide never uncovers ground, so a slab can't come and go between two evenings.
@@ -73,9 +75,15 @@ A dig opens on spring, and "Change the fences" returns to the season last planne
 - Entering a year or keeping fences changes one dig's record and no other's, and only a higher score replaces the best. New fences are refused just when the record's aren't the ones that they were meant to replace.
 
 **Plans** (plan, fence, draft)
-- A plan never takes more reed than its cart holds, and has no fence with a cell in its camp. A fence of 2 m or more that fits is never refused, and saved fences that break no rule all come back.
+- In no season does a plan take more reed than its cart holds. It has no fence under 2 m, or with a cell in its camp. A fence of 2 m or more that fits is never refused, and saved fences that break no rule all come back.
+- A fence in hand starts with the season being planned. It lasts to winter, or to the last season of the one that was picked up, but stops just before the first later season that it would overdraw. Putting it down changes no other fence, and putting it back where it was changes nothing.
+- Removing a fence gives back all its reed from that season on, and clearing leaves no fence from that season on.
 - A fence that's cut short takes just the reed that's left, and ends on one of the cells that it would have had.
-- A press picks up the nearest fence within reach. On an end it takes that end, and midway it takes the whole fence.
+- A press picks up the nearest of the season's fences within reach. On an end it takes that end, and midway it takes the whole fence.
+
+**Earlier days** (fence, plan, draft, year, outlook)
+- Planting, moving, stretching, removing and clearing leave the earlier seasons' fences as they were. Two plans with the same fences before a season have the same sand on every evening up to its eve.
+- A desert that's offered for planning is the whole year's on the season's eve, or on the day when the camp is buried if that's sooner, and so is every evening before it. That holds too when it's reused from an earlier plan or a later season.
 
 **Working out a year never panics and always ends,** for any dig and any fences, unless memory runs out. That no pile outgrows its byte rests on a check before every landing, and not on how dunes behave.
 
@@ -83,20 +91,21 @@ A dig opens on spring, and "Change the fences" returns to the season last planne
 
 - They say what the wind may do, and not that it does anything. A desert where nothing moved would meet them.
 - They follow every change to a cell's depth, but not whether the slab that moves is one of the city's.
-- They take the dig and the fences as given. That the page passes the right ones, and shows the answers, is only tested.
+- They take the dig, the season and the fences as given. That the page passes the right ones, and shows the answers, is only tested.
 - Apart from working out a year, nothing is proved free of panics, and the other claims cover only the calls that finish.
-- They share a few small definitions with the code, which are only tested: a cell's depth, column and row, the map's bounds, which cells an area has, the steps of the eight headings, each day's luck, and looking up a dig's record.
+- They share a few small definitions with the code, which are only tested: a cell's depth, column and row, the map's bounds, which cells an area has, the steps of the eight headings, each day's luck, which season a day is in, whether a fence stands in a season, adding up a season's reed, whether two fences have the same ends, and looking up a dig's record.
 
 ## What's only tested
 
 - That the wind does move sand, and with what chances: where slabs land, how piles mix, and that fences build dunes and dig behind them.
-- That a fence's cells keep close to its line, and dragging, putting down and deleting one.
+- That a fence's cells keep close to its line, and dragging, putting down and deleting one. Random changes in every season are compared with a model.
 - Each dig's own numbers, such as its 7, 10 or 14 days. Doing nothing earns no star, the foreman's plan earns one, and three can be won.
-- All that the page shows and does, including that fences can't be changed once the year has begun. Page tests play all three digs by pointer, and plant fences by touch and keyboard too. They read back the page's figures, its lists and pixels of its maps.
+- All that the page shows and does, including which season it shows, that planning records no score, and that fences can't be changed while a desert is on its way, after the camp is buried or once the year has begun. Page tests play all three digs by pointer, and plan a season by touch and keyboard too. They read back the page's figures, its lists and pixels of its maps.
+- That saves keep their seasons, and that those from before seasons still open.
 - That tabs keep in step. Two play at once against a model.
-- That a year gets through a real worker, and that the page says so and can try again if the worker won't load. test/built_site.py plays the temple on the built site.
+- That a season's desert and a year get through a real worker, and that the page says so and can try again if the worker won't load. test/built_site.py plays the temple on the built site.
 
-A browser has no lock on its storage, so if two tabs save within a few milliseconds, one change may be lost. If what's saved can't be read, as after an edit by hand, every dig starts afresh with no notice. A dig's targets and an area's bounds are checked as they're made, wherever that isn't proved.
+A browser has no lock on its storage, so if two tabs save within a few milliseconds, one change may be lost. A tab that's still running the page from before seasons drops them from every plan if it saves. If what's saved can't be read, as after an edit by hand, every dig starts afresh with no notice. A dig's targets and an area's bounds are checked as they're made, wherever that isn't proved.
 
 The dunes' shading is smoothed over nearby cells and days, so it's a picture and not a measurement. Which cells are bare comes from the day on show alone.
 
@@ -107,11 +116,12 @@ The program is all in site/src.
 | Where | What |
 |-|-|
 | grid, sand, shelter, weather, dice, flight, desert | The desert and one day's wind, after Werner's slab model of dunes |
-| fence, plan, draft | Fences, and picking them up |
+| fence, plan, draft | Fences, their seasons, and picking them up |
 | dig, digs/, year, discovery, findings, whereabouts, records | The three cities, a year's run, and what comes of it |
+| outlook | The year as far as the season being planned |
 | expedition, planning, replay, commands | The page's state |
 | views/, paint/ | The markup, and the drawing on the canvases |
 
-A year is worked out all at once in a worker, in about a second, and the page then replays it.
+A year is worked out all at once in a worker, in about a second, and the page then replays it. A season's desert comes from the same code, stopped at its eve. It's kept while it's still right, so changing that season, or going back to an earlier one, needs no wait.
 
 The page uses Stet's look, icons, dialog, tabs, toasts, tooltips, shortcuts and extra/undo. It leaves extra/zoomable, since dragging on the map plants fences and can't also pan it. It leaves extra/data_table, since the rooms and the ledger are short lists in a narrow panel, with nothing to sort or filter.

@@ -56,7 +56,7 @@ const dune_spacing = 21.0
 pub fn Dig.first_depths(self) -> List<u8> {
   claim result.size == cell_count
 
-  // No ground starts bare, and a fence can be planted anywhere.
+  // No ground starts bare, and a spring fence has its full height anywhere.
   claim every depth in result { 1 <= depth <= deepest_footing }
 
   heading = @climate.prevailing(:spring).heading
