@@ -26,7 +26,7 @@ The brief, SPEC.md, gives the first three.
 - **A room is discovered only after its floor stays bare for the required days in a row,** which is 7, 10 or 14 by the dig. Every cell of the floor has to be bare from one evening to the next, and one slab starts the count again. A room stays discovered if it's buried later.
 - The camp is lost when its sand averages 10 slabs. Only the average counts, however deep a part of it lies. That ends the year, and no room counts toward stars.
 - A year counts only once it's played or skipped to its end. Planning never records a score.
-- A pile holds at most 255 slabs, and the wind leaves a slab where it is if it would land on a full one. The tallest that searches of some 800 plans raised was 23.
+- A pile holds at most 255 slabs, and the wind leaves a slab where it is if it would land on a full one. The tallest that searches of some 800 plans raised was 23, though their fences all stood for the whole year.
 - Plans and best plans are saved with their seasons. Fences that were saved before they had seasons stand all year.
 - Tabs share each dig's fences. A change in one shows in the others, and starts their Undo afresh, but each stays on the season that it was planning. A year that's on show keeps the fences that it was run with.
 
