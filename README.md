@@ -9,11 +9,15 @@ A game in a web page. A city lies under the sand, and you have no shovels, only 
 
 It's written in Stet, whose pages are experimental. It has only been tried in Chromium.
 
+## A question for the owner
+
+**What should "Keep up" do when a later season hasn't the reed?** The ticket has the fence stand to the year's end and no other fence change, but no season may take more reed than the cart holds. At the inn, plant 30 m in autumn and then 21 m in spring: keeping the second up would take 51 m of autumn's 50. For now the cart wins, so the press changes nothing and the page names the season. The fence could instead be kept for as long as the reed lasts, but then it wouldn't give the year of one that never came down.
+
 ## How to play
 
 1. Choose one of the three digs, and read its winds under the map.
 2. Drag on the sand to plant a fence across the wind, about fifteen meters upwind of the rooms. Drag a fence or its ends to move it. The keyboard works too, and "How to play" lists the keys.
-3. Choose a later season under the map, to see the sand as it will lie by then. Plant, move or remove fences from that season on.
+3. Choose a later season under the map, to see the sand as it will lie by then. Plant, move or remove fences from that season on. "Keep up", in the list of fences, makes one that comes down early stand to the year's end.
 4. Start the seasons. You can pause or rewind, and see any day as a **time-lapse**, as a **plan** of everything glimpsed so far, or as a **map** of where the sand that covered the city has gone.
 5. Change the fences and try again. The weather is the same each time. The browser keeps your fences, and the best year that you've played or skipped to its end.
 
@@ -48,10 +52,14 @@ A dig opens on spring, and "Change the fences" returns to the season last planne
 - A new fence can take the reed that's left in the season. It stands to the year's end, but stops before the first season whose cart it would overdraw.
 - Removing a fence takes it down from this season on. Clear does that to every fence, including those that go up later.
 - Moving or stretching a fence removes it and plants a new one, which lasts no longer than the old would have. Putting it down where it was changes nothing.
+- Each listed fence that comes down before winter has "Keep up", which makes it stand to the year's end. It keeps its ends, its first season and its top, however deep it's buried. That's a change in the season being planned, and one step of Undo.
+- **A fence that's kept up gives the very year that it would have given if it had never come down. Keeping it up changes no other fence,** not even the one that was planted by moving it.
+- If a later season hasn't the reed, "Keep up" changes nothing, and the page names the first such season.
 - The foreman, who's offered only when no season has a fence, and "Put those fences back" replace the whole plan, and show spring.
 - Undo and Redo show the season of their change, which is spring if it replaced the whole plan.
 - No change is allowed until the season's desert is ready, nor if the camp is buried before the season begins. That goes for Undo, Redo and replacing the whole plan too. The year can still be started.
 - If the camp is buried first, the map shows that evening, with the fences that stood then. The reed gauge and the list are still the chosen season's, and later fences stay in the plan.
+- On a phone, the gauges and the list of fences come straight under the season buttons, ahead of the story and the goals.
 
 ## What's proved
 
