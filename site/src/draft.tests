@@ -112,12 +112,19 @@ fn put_down_in_model(edit model: List<Planted>, held: Fence, replaces: Size?, se
   model.insert(replaces else model.size, Planted { from: held.from, to: held.to, seasons })
 }
 
-test "planting, moving, removing and clearing in any order match a model" (seed: u32) {
+// The fence gains every season after its last, unless that leaves one of them owing reed.
+fn keep_up_in_model(edit model: List<Planted>, index: Size) {
+  var kept = model
+  kept[index].seasons = [0, 1, 2, 3].filter(season => season >= model[index].seasons[0])
+  if [0, 1, 2, 3].all(season => reed_in_model(kept, season) >= 0) { model = kept }
+}
+
+test "planting, moving, removing, clearing and keeping up in any order match a model" (seed: u32) {
   var plan = Plan(30, camp), model = List<Planted>(), rng = random.new(seed)
-  for _ in 0..40 {
+  for _ in 0..50 {
     season = Season.all[rng.below(4)]
     var draft = Draft(plan, season, Spot { x: rng.below(16), y: rng.below(16) })
-    step = rng.below(12)
+    step = rng.below(15)
     var fences = copy plan.fences
     if step == 0 {
       fences = parts_before(plan.fences, season)
@@ -125,6 +132,11 @@ test "planting, moving, removing and clearing in any order match a model" (seed:
     } else if step < 3 and draft.replaces is some(index) {
       fences = draft.rest_of(plan).fences
       model[index].seasons.retain(it => it < Int(season))
+    } else if step >= 12 and not model.is_empty() {
+      index = rng.below(model.size)
+      _ = plan.keep_up(index)
+      fences = plan.fences
+      keep_up_in_model(edit model, index)
     } else {
       if step > 3 {
         draft.drag_to(Spot { x: rng.below(16), y: rng.below(16) }, plan)

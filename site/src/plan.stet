@@ -121,3 +121,37 @@ pub fn Plan.remove(edit self, index: Size, season: Season) {
     _ = @fences.remove(index)
   }
 }
+
+// Makes a fence stand to the year's end, or else gives the first season that hasn't the reed.
+pub fn Plan.keep_up(edit self, index: Size) -> Season? {
+  require index < @fences.size
+
+  // It's the same fence in the same place in the plan, and no other changes.
+  spec fence = (old @fences)[index]
+  spec kept =
+    (old @fences)[..index] + [Fence { ..fence, last_season: :winter }] + (old @fences)[index + 1..]
+  claim @fences == if result is none { kept } else { old @fences }
+  claim @cartload == old @cartload and @camp == old @camp
+
+  // It's refused only if it would overdraw a cart.
+  claim if result is some(short) {
+    reed_taken(kept, short) > @cartload and every season: Season {
+      if Int(season) < Int(short) { reed_taken(kept, season) <= @cartload }
+    }
+  }
+
+  // Nothing changes before any season in which it could have been listed.
+  claim every season: Season {
+    if fence.stands_in(season) {
+      parts_before(@fences, season) == parts_before(old @fences, season)
+    }
+  }
+
+  longer = Fence { ..@fences[index], last_season: :winter }
+  for season in Season.all {
+    if not @fences[index].stands_in(season) and @is_overdrawn_by(longer, season) { return season }
+  }
+
+  @fences[index] = longer
+  none
+}

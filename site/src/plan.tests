@@ -48,3 +48,25 @@ test "a fence stops before a season that it would overdraw, though there's reed 
   expect plan.while_reed_lasts(between(10, 5, 10, 25)).last_season == :winter
   expect plan.while_reed_lasts(between(10, 5, 10, 26)).last_season == :summer
 }
+
+test "a fence that's kept up stands to winter, and needs reed only for the seasons that it gains" {
+  (fence, other) = (between(10, 10, 10, 30), between(20, 10, 20, 20).during(:spring, :autumn))
+  var plan = Plan(30, camp, fences: [fence.during(:summer, each(Season.all[1..])), other])
+  expect plan.keep_up(0) is none
+  expect plan.fences == [fence.during(:summer, :winter), other]
+  expect reed_by_season(plan) == [20, 0, 0, 10]
+}
+
+test "a fence isn't kept up at all if a later season is a meter short, and the first is named" {
+  (first, last) = each(
+    (Season.summer, Season.summer),
+    (Season.autumn, Season.winter),
+    (Season.winter, Season.winter),
+  )
+  fences = [
+    between(20, 10, 20, 21).during(first, last),
+    between(10, 10, 10, 30).during(:spring, :spring),
+  ]
+  var plan = Plan(30, camp, fences: fences)
+  expect plan.keep_up(1) == first and plan.fences == fences
+}
