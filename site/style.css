@@ -127,10 +127,11 @@ h2 { margin: 0; font-size: 1.35rem; font-weight: 500 }
 .gauge b { font-variant-numeric: tabular-nums }
 .gauge progress { width: 100% }
 
-.fences { display: flex; flex-wrap: wrap; gap: 0.4rem; margin: 0; padding: 0; list-style: none }
+/* A row keeps its width, so that Remove doesn't slide under a pointer that has just pressed Keep up. */
+.fences { display: grid; grid-template-columns: repeat(auto-fill, minmax(18rem, 1fr)); gap: 0.4rem; margin: 0; padding: 0; list-style: none }
 .fences:empty { display: none }
 .fences li { display: flex; align-items: center; margin: 0; padding-left: 0.7rem; border: 1px solid var(--border); border-radius: var(--radius) }
-.fences small { margin-left: 0.5rem; color: var(--muted-foreground) }
+.fences small { flex: 1; margin-left: 0.5rem; color: var(--muted-foreground) }
 
 /* The year */
 

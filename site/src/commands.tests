@@ -8,6 +8,7 @@ test "the guide opens by its button or its key, and closes" {
   tab.click("How to play")
   expect tab.is_visible("How to dig with no shovel")
   expect tab.is_visible("Planning season by season")
+  expect tab.has_text(role(:dialog), "press Keep up")
   tab.click("Close")
   expect not tab.is_visible("How to dig with no shovel")
   tab.press("?")

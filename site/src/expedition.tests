@@ -1,7 +1,7 @@
 import random
 import test_tabs { BrowserTab, TestColor, css, open_blank_tab, open_tab, wait }
 import ./digs/all { digs }
-import ./helpers { color_of, drag, run_to }
+import ./helpers { color_of, drag, rooms_found, run_to }
 
 with test_tabs
 
@@ -21,13 +21,6 @@ fn stars_by_dig(tab: BrowserTab) -> List<Int> {
 
 fn dune_colors(tab: BrowserTab) -> List<TestColor> {
   [10, 30, 50, 70].map(x => color_of(tab, "#dunes", x, 5))
-}
-
-// The numbers of the rooms that are discovered, each with the day when it was.
-fn rooms_found(tab: BrowserTab) -> List<Text> {
-  days = tab.texts(css(".rooms .discovered small"))
-  numbers = tab.texts(css(".rooms .discovered .number"))
-  List.filled_by(days.size, i => "{numbers[i]} {days[i]}")
 }
 
 test "each dig has its own map, fences and Undo, and a reload keeps the fences" {

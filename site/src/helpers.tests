@@ -40,6 +40,13 @@ pub fn run_to(tab: BrowserTab, day: Int) {
   tab.type("Day", "{day}")
 }
 
+// The numbers of the rooms that are discovered, each with the day when it was.
+pub fn rooms_found(tab: BrowserTab) -> List<Text> {
+  days = tab.texts(css(".rooms .discovered small"))
+  numbers = tab.texts(css(".rooms .discovered .number"))
+  List.filled_by(days.size, i => "{numbers[i]} {days[i]}")
+}
+
 pub fn pixel_of(tab: BrowserTab, x: Int, y: Int) -> (F64, F64) {
   map = tab.bounding_box(css(".map"))
   ((F64(x) + 0.5) * map.width / 96.0, (F64(y) + 0.5) * map.height / 60.0)

@@ -130,6 +130,17 @@ pub fn remove(index: Size) {
   change(rest.fences, @season)
 }
 
+pub fn keep_up(index: Size) {
+  var kept = copy @plan
+  if kept.keep_up(index) is some(short) {
+    needed = "That fence needs {@plan.fences[index].length()} m of reed"
+    left = "{short.name} has only {@plan.reed_left(short)} m left"
+    toasts.show("{needed}, and {left}. Shorten or remove a fence there first.", kind: :info)
+  } else {
+    change(kept.fences, @season)
+  }
+}
+
 pub fn clear() { change(parts_before(@plan.fences, @season), @season) }
 
 pub fn replace_fences(chosen: [Fence]) { change(chosen, :spring) }

@@ -66,6 +66,16 @@ pub view Cart() {
       <li>
         <span class="meters">"{fence.length()} m"</span>
         <small>{describe_seasons(fence)}</small>
+        if fence.last_season != :winter {
+          <button
+            class="small"
+            aria-label="Keep up fence {row + 1}, of {fence.length()} m"
+            disabled={not planning.can_change}
+            on.click={planning.keep_up(index)}
+          >
+            "Keep up"
+          </button>
+        }
         <button
           class="ghost icon small"
           aria-label="Remove fence {row + 1}, of {fence.length()} m"

@@ -37,6 +37,9 @@ pub view Guide() {
       <li>
         "Moving or stretching a fence takes it down and plants a new one. Clear takes down every fence from this season on, including those that go up later."
       </li>
+      <li>
+        "If a fence comes down before winter, press Keep up beside it in the list. The same fence then stands to the year's end, so long as each later season has the reed."
+      </li>
       <li>"Undo and Redo take you to the season of their change."</li>
       <li>"If the camp is buried before a season begins, go back and change an earlier one."</li>
       <li>"Planning earns no stars. Start the seasons, and play or skip to the year's end."</li>
