@@ -55,6 +55,11 @@ h2 { margin: 0; font-size: 1.35rem; font-weight: 500 }
 @media (max-width: 56rem) {
   .app { padding-inline: 0.6rem }
   .app > main { grid-template-columns: minmax(0, 1fr) }
+
+  /* The gauges and the fences come first, so that they're in view during a drag. */
+  .briefing { reading-flow: flex-visual }
+  .briefing > :is(.gauge, .stack) { order: -2 }
+  .briefing > .so-far { order: -1 }
 }
 
 /* The map */

@@ -276,12 +276,17 @@ test "a season is chosen and planned by keyboard" {
   expect fence_list(tab) == ["5 m, spring only"]
 }
 
-test "a season is chosen and planned by touch, on a phone" {
-  set_time_limit(120s)
+fn open_phone(width: Int, height: Int) -> BrowserTab {
   tab = open_blank_tab()
   tab.add_touch_screen()
-  tab.resize(360, 740)
+  tab.resize(width, height)
   tab.visit("/")
+  tab
+}
+
+test "a season is chosen and planned by touch, on a phone" {
+  set_time_limit(120s)
+  tab = open_phone(360, 740)
   tab.tap("Summer: Strong west wind")
   wait_for_desert(tab)
   (from, to) = (pixel_of(tab, 10, 10), pixel_of(tab, 10, 22))
@@ -448,4 +453,46 @@ test "a second press where Keep up was doesn't remove the fence" {
   pressed = tab.bounding_box("Keep up fence 1, of 21 m")
   tab.click("Keep up fence 1, of 21 m")
   expect not tab.bounding_box("Remove fence 1, of 21 m").overlaps(pressed)
+}
+
+// Whether these come one under another, in this order.
+fn are_stacked(tab: BrowserTab, selectors: [Str]) -> Bool {
+  tops = selectors.flat_map(selector => tab.bounding_boxes(css(selector))).map(box => box.y)
+  List.filled_by(tops.size - 1, i => tops[i] < tops[i + 1]).all(is_above => is_above)
+}
+
+test "on a phone, the map, the gauges and a fence's row are in view together, and a tap keeps it up" {
+  set_time_limit(120s)
+  tab = open_phone(390, 800)
+  plant_and_remove(tab, 24, 14, 36, "Spring", "Winter")
+  plan_season(tab, "Autumn")
+  expect tab.bounding_box(css(".masthead")).y == 0.0
+  boxes = tab.bounding_boxes(css(".map, .gauge, .fences li"))
+  expect boxes.size == 4
+  for box in boxes {
+    expect box.x >= 0.0
+      and box.x + box.width <= 390.0
+      and box.y >= 0.0
+      and box.y + box.height <= 800.0
+    expect not box.overlaps(tab.bounding_box("Start the seasons"))
+  }
+
+  tab.tap("Keep up fence 1, of 22 m")
+  expect fence_list(tab) == ["22 m, all year"]
+}
+
+test "the gauges and the fences come before the story only on a phone, and only while planning" {
+  set_time_limit(120s)
+  tab = open_tab("/")
+  drag(tab, 24, 14, 24, 36)
+  plan_season(tab, "Summer")
+  expect are_stacked(tab, ["h2", ".goals", ".so-far", ".gauge", ".fences"])
+  tab.resize(390, 800)
+  expect are_stacked(tab, [".seasons", ".gauge", ".fences", ".so-far", "h2", ".goals"])
+
+  // Tab follows the order that's shown.
+  tab.press_in("Winter: Steady north-west wind", "tab")
+  expect tab.is_focused("Remove fence 1, of 22 m")
+  run_to(tab, 1)
+  expect are_stacked(tab, [".seasons", "h2", ".gauge"])
 }

@@ -12,7 +12,7 @@ import ./ledger { Ledger }
 import ./timeline { describe }
 
 pub view Notebook() {
-  <aside class="notebook">
+  <aside class="notebook" class.briefing={replay.year is none}>
     if replay.year is none { <Briefing/> } else { <Diary/> }
   </aside>
 }
