@@ -227,7 +227,7 @@ h3 { margin: 0; font-size: 1.05rem; font-weight: 500 }
 .legend .unseen { --swatch: #fbf5e6 }
 .legend .ground { --swatch: #e7d8b5 }
 .legend .wall { --swatch: #33241a }
-.legend .street { --swatch: #cdbb98 }
+.legend .street { --swatch: #78748c }
 .legend .glimpsed { --swatch: #e0a97e }
 .legend .found { --swatch: #7dbdb0 }
 

@@ -7,7 +7,7 @@ import ./pen { Pen, fill_area, stroke_line }
 
 const paper = "#fbf5e6"
 const open_ground = "#e7d8b5"
-const street = "#cdbb98"
+const street = "#78748c"
 const glimpsed_floor = "#e0a97e"
 const discovered_floor = "#7dbdb0"
 const ink = "#33241a"

@@ -1,3 +1,5 @@
+import colors
+import palette
 import test_tabs { TestColor, css, open_tab }
 import ../digs/inn { inn }
 import ../grid { cell_at }
@@ -46,4 +48,21 @@ test "the plan starts blank, and gains what has been bare by the day on show" {
   }
 
   expect color_of(tab, "#site-plan", 53, 15) == open_ground
+}
+
+fn contrast(a: TestColor, b: TestColor) -> F64 {
+  palette.contrast(colors.rgb(u8(a.r), u8(a.g), u8(a.b)), colors.rgb(u8(b.r), u8(b.g), u8(b.b)))
+}
+
+// WCAG asks for a contrast of 3 between shapes that have to be told apart.
+test "a street stands out from open ground, and from the walls beside it" {
+  set_time_limit(120s)
+  tab = open_tab("/")
+  tab.click("Ask the foreman")
+  run_to(tab, 360)
+  tab.click("Plan of the city")
+  street = color_of(tab, "#site-plan", 53, 25)
+  expect contrast(street, color_of(tab, "#site-plan", 53, 15)) >= 3.0
+  expect contrast(street, color_of(tab, "#site-plan", 46, 17)) >= 3.0
+  expect street == TestColor { r: 0x78, g: 0x74, b: 0x8c, a: 255 }
 }
