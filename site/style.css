@@ -242,6 +242,9 @@ h3 { margin: 0; font-size: 1.05rem; font-weight: 500 }
 
 .map.faded :is(#ground, #dunes) { filter: saturate(0.2) contrast(0.55) brightness(1.42) }
 
+/* The dots show only faintly behind the scale and the north arrow. */
+.map.faded .scale { --backing: rgb(251 245 230 / 0.88); border-radius: 1px; background: var(--backing); box-shadow: 0 0 0 0.6cqw var(--backing) }
+
 .ledger { display: grid; gap: 0.25rem; margin: 0 }
 .ledger div { display: flex; align-items: center; gap: 0.5rem }
 .ledger dt { flex: 1; color: inherit; font: inherit }

@@ -4,6 +4,7 @@
 A page test has no real worker, so only this shows that a season's desert and a whole year get
 into one and back.
 The worker's script is out of reach at first, so it also shows that the player can try again.
+It reads back two styles as well, which a page test can't do.
 """
 import functools
 import http.server
@@ -50,10 +51,19 @@ const seconds = (performance.now() - started) / 1000;
 skip.click();
 await button("Replay");
 const rooms = texts(".rooms .discovered small");
-await fetch("/report", { method: "POST", body: JSON.stringify({ eve, rooms, seconds }) });
+
+(await button("Plan of the city")).click();
+const street = getComputedStyle(await element(".legend li", "Street"), "::before").backgroundColor;
+(await button("Where the sand went")).click();
+const backing = getComputedStyle(await element("#sand-map ~ .scale", "10 m")).backgroundColor;
+const styles = { street, backing };
+await fetch("/report", { method: "POST", body: JSON.stringify({ eve, rooms, seconds, styles }) });
 """
 
 EXPECTED = [f"found on day {day}" for day in (287, 144, 339, 277)]
+
+# The legend's street is the color that finds.tests reads from the plan.
+STYLES = {"street": "rgb(120, 116, 140)", "backing": "rgba(251, 245, 230, 0.88)"}
 
 site = pathlib.Path(os.environ["SITE"])
 reports = queue.Queue()
@@ -126,3 +136,5 @@ if report["eve"] != "1 of 13 rooms discovered":
     sys.exit(f"expected one room before winter, but the page shows {report['eve']}")
 if report["rooms"] != EXPECTED:
     sys.exit(f"expected {EXPECTED}, but the page shows {report['rooms']}")
+if report["styles"] != STYLES:
+    sys.exit(f"expected {STYLES}, but the page has {report['styles']}")
