@@ -4,6 +4,7 @@ import ./dig { Dig }
 import ./discovery { discovery_day, stayed_bare }
 import ./fence { Fence, earlier_tops_stay, parts_before, tops_of }
 import ./grid { Area, Cell, cell_count }
+import ./plan { Plan }
 import ./shelter { Terrain, is_sheltered }
 import ./weather { Climate, Day, Season, days_in_year, season_of }
 
@@ -162,6 +163,24 @@ proof fn same_days_follow(
   same_days_follow(one, other, climate, fences, changed, season, day - 1)
   earlier_tops_stay(fences, season, season_of(day), one[..day])
   earlier_tops_stay(changed, season, season_of(day), one[..day])
+}
+
+// A fence that's taken down and then kept up gives the very year that it would have given.
+pub proof fn keeping_up_restores_the_year(dig: Dig, plan: Plan, index: Size, season: Season) {
+  require index < plan.fences.size and plan.fences[index].last_season == :winter
+  require plan.fences[index].first_season.is_before(season)
+
+  claim Year.run(dig, taken_down_and_kept_up(plan, index, season).fences)
+    == Year.run(dig, plan.fences)
+}
+
+spec fn taken_down_and_kept_up(plan: Plan, index: Size, season: Season) -> Plan {
+  require index < plan.fences.size and plan.fences[index].first_season.is_before(season)
+
+  var changed = plan
+  changed.remove(index, season)
+  _ = changed.keep_up(index)
+  changed
 }
 
 pub fn Year.last_day(self) -> Size { @evenings.size - 1 }
