@@ -82,15 +82,17 @@ A dig opens on spring, and "Change the fences" returns to the season last planne
 - A lost year scores nothing, and any other scores the rooms discovered. Each star is earned just when the score reaches its target.
 - Entering a year or keeping fences changes one dig's record and no other's, and only a higher score replaces the best. New fences are refused just when the record's aren't the ones that they were meant to replace.
 
-**Plans** (plan, fence, draft)
+**Plans** (plan, fence, draft, year)
 - In no season does a plan take more reed than its cart holds. It has no fence under 2 m, or with a cell in its camp. A fence of 2 m or more that fits is never refused, and saved fences that break no rule all come back.
 - A fence in hand starts with the season being planned. It lasts to winter, or to the last season of the one that was picked up, but stops just before the first later season that it would overdraw. Putting it down changes no other fence, and putting it back where it was changes nothing.
 - Removing a fence gives back all its reed from that season on, and clearing leaves no fence from that season on.
+- Keeping a fence up makes winter its last season, and changes nothing else about it or any other fence. It's refused, with nothing changed, just when a season's cart would be overdrawn, and the season that it gives is the first of those.
+- Taking a fence down after its first season and then keeping it up gives the very year that the plan had with it standing to winter.
 - A fence that's cut short takes just the reed that's left, and ends on one of the cells that it would have had.
 - A press picks up the nearest of the season's fences within reach. On an end it takes that end, and midway it takes the whole fence.
 
 **Earlier days** (fence, plan, draft, year, outlook)
-- Planting, moving, stretching, removing and clearing leave the earlier seasons' fences as they were. Two plans with the same fences before a season have the same sand on every evening up to its eve.
+- Planting, moving, stretching, removing, clearing and keeping up leave the earlier seasons' fences as they were. Two plans with the same fences before a season have the same sand on every evening up to its eve.
 - A desert that's offered for planning is the whole year's on the season's eve, or on the day when the camp is buried if that's sooner, and so is every evening before it. That holds too when it's reused from an earlier plan or a later season.
 
 **Working out a year never panics and always ends,** for any dig and any fences, unless memory runs out. That no pile outgrows its byte rests on a check before every landing, and not on how dunes behave.
@@ -106,12 +108,16 @@ A dig opens on spring, and "Change the fences" returns to the season last planne
 ## What's only tested
 
 - That the wind does move sand, and with what chances: where slabs land, how piles mix, and that fences build dunes and dig behind them.
-- That a fence's cells keep close to its line, and dragging, putting down and deleting one. Random changes in every season are compared with a model.
+- That a fence's cells keep close to its line, and dragging, putting down and deleting one. Random changes in every season, keeping up among them, are compared with a model.
 - Each dig's own numbers, such as its 7, 10 or 14 days. Doing nothing earns no star, the foreman's plan earns one, and three can be won.
 - All that the page shows and does, including which season it shows, that planning records no score, and that fences can't be changed while a desert is on its way, after the camp is buried or once the year has begun. Page tests play all three digs by pointer, and plan a season by touch and keyboard too. They read back the page's figures, its lists and pixels of its maps.
+- That "Keep up" is offered for the right fences, acts on its own row's, is one step of Undo and leaves the focus in the list.
+- That a phone of 390 by 800 shows the map, the gauges and a fence's row together, and that the plan's streets have a contrast of 3 with open ground and with walls. The scale's backing on the sand map is read back, but that it's readable was only judged by eye.
 - That saves keep their seasons, and that those from before seasons still open.
 - That tabs keep in step. Two play at once against a model.
 - That a season's desert and a year get through a real worker, and that the page says so and can try again if the worker won't load. test/built_site.py plays the temple on the built site.
+
+On a phone, the panel is reordered by its styles. A browser without `reading-flow` still reads the story first, and tabs to the rooms before the fences.
 
 A browser has no lock on its storage, so if two tabs save within a few milliseconds, one change may be lost. A tab that's still running the page from before seasons drops them from every plan if it saves. If what's saved can't be read, as after an edit by hand, every dig starts afresh with no notice. A dig's targets and an area's bounds are checked as they're made, wherever that isn't proved.
 
