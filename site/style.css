@@ -133,7 +133,7 @@ h2 { margin: 0; font-size: 1.35rem; font-weight: 500 }
 .gauge progress { width: 100% }
 
 /* A row keeps its width, so that Remove doesn't slide under a pointer that has just pressed Keep up. */
-.fences { display: grid; grid-template-columns: repeat(auto-fill, minmax(18rem, 1fr)); gap: 0.4rem; margin: 0; padding: 0; list-style: none }
+.fences { display: grid; grid-template-columns: repeat(auto-fill, minmax(min(18rem, 100%), 1fr)); gap: 0.4rem; margin: 0; padding: 0; list-style: none }
 .fences:empty { display: none }
 .fences li { display: flex; align-items: center; margin: 0; padding-left: 0.7rem; border: 1px solid var(--border); border-radius: var(--radius) }
 .fences small { flex: 1; margin-left: 0.5rem; color: var(--muted-foreground) }
