@@ -41,7 +41,7 @@ The walls are too low to shelter anything. Each pile is taken to be well mixed, 
 - A fence stands for an unbroken run of seasons. It goes up at dawn on day 1, 91, 181 or 271, before shelter is judged, 12 slabs above the sand then on each of its cells, and 255 at most. It keeps that top, and stops working where it's buried. Where standing fences share a cell, the highest top counts.
 - **Putting up or taking down a fence moves no sand.** One that has come down shelters nothing.
 - **In no season do the standing fences take more reed than the cart holds.** A fence that comes down gives back all its reed, buried or not.
-- A fence is at least 2 m long, and can't cross the camp.
+- A fence is at least 2 m long, and can't cross the camp. Its length is rounded up to whole meters.
 - The year runs from day 0, and can't be changed while it's on show. Each view draws the fences that stand on the day shown, with spring's on day 0.
 
 ### Planning a season
@@ -65,35 +65,41 @@ A dig opens on spring, and "Change the fences" returns to the season last planne
 
 **The count of slabs** (sand, flight, desert, year, whereabouts)
 - A year begins with the dig's own sand. On every evening, the slabs on the map and those counted out add up to those at the start and those counted in.
-- A slab is counted out only if there's an unsheltered path downwind from where it rose to the border. It's counted in only if there's one from beyond the upwind border, onto the map, and on to where it ends up.
-- The four figures for the city's sand add up to the whole of it, and each counts the slabs that lie there.
+- A slab is counted out only if the wind could have carried it to the border without passing over shelter. It's counted in only if the wind could have carried it like that from beyond the upwind border to where it ends up.
+- The figures for the city's sand that's on the city, in the camp, in the desert and over the border each count the slabs that are there, and add up to the whole of it.
 
 **Shelter** (shelter, fence, weather, desert, year)
 - The shelter that's found is just what the rule above describes.
 - Each slab that moves on the map is either blown downwind from a spot that was open and had sand at dawn, or slides to the next cell down a step of more than two slabs. The wind lifts at most one slab a day from each spot.
 - Each evening of a year comes from the one before by those moves and the sand that blows in, and nothing else, under that day's wind and the fences that stand in its season. So putting up or taking down a fence moves no sand. On no day is a sheltered spot laid bare.
-- A day's wind is within an eighth of a circle of its season's. Fences stand on their own cells and in their own seasons, and their cells run from end to end with no gap.
-- A cell's top is the highest of its standing fences', each 12 slabs above the sand on the evening before it went up, and 255 at most.
+- A day's wind is within an eighth of a circle of its season's.
+- A fence stands only on its own cells and in its own seasons, and its cells run from end to end with no gap.
+- A fence's top is 12 slabs above the sand on the evening before it went up, and 255 at most. Where standing fences share a cell, the highest top counts.
 
 **Rooms and the score** (discovery, year, findings, records)
 - A room is discovered on the first day by which its floor has been bare for the dig's required days, and otherwise never. The wind lifts nothing from ground that was bare at dawn, and a slide never uncovers ground, so a slab can't come and go between two evenings.
 - "Bare for N days" is the whole of the present spell. A cell counts as glimpsed from the first evening when it's bare, and 100% means every cell of the city.
-- A year ends on the first evening when the camp's sand averages 10 slabs, and is marked as lost just then. Otherwise it runs for all 360 days.
+- A year ends on the first evening when the camp's sand averages 10 slabs, and only such a year is lost. Otherwise it runs for all 360 days.
 - A lost year scores nothing, and any other scores the rooms discovered. Each star is earned just when the score reaches its target.
-- Entering a year or keeping fences changes one dig's record and no other's, and only a higher score replaces the best. New fences are refused just when the record's aren't the ones that they were meant to replace.
+- Saving a score or a plan changes one dig's record and no other's, and only a higher score replaces the best.
+- Saving a plan is refused just when the saved one is no longer the one that the tab last saw.
 
 **Plans** (plan, fence, draft, year)
-- In no season does a plan take more reed than its cart holds. It has no fence under 2 m, or with a cell in its camp. A fence of 2 m or more that fits is never refused, and saved fences that break no rule all come back.
-- A fence in hand starts with the season being planned. It lasts to winter, or to the last season of the one that was picked up, but stops just before the first later season that it would overdraw. Putting it down changes no other fence, and putting it back where it was changes nothing.
-- Removing a fence gives back all its reed from that season on, and clearing leaves no fence from that season on.
-- Keeping a fence up makes winter its last season, and changes nothing else about it or any other fence. It's refused, with nothing changed, just when a season's cart would be overdrawn, and the season that it gives is the first of those.
-- Taking a fence down after its first season and then keeping it up gives the very year that the plan had with it standing to winter.
-- A fence that's cut short takes just the reed that's left, and ends on one of the cells that it would have had.
+- In no season does a plan take more reed than its cart holds. It has no fence under 2 m, or with a cell in its camp. Saved fences that break no rule all come back.
 - A press picks up the nearest of the season's fences within reach. On an end it takes that end, and midway it takes the whole fence.
+- Planting or moving a fence leaves every other fence in the plan as it was. Putting one back where it was changes nothing.
+- Removing a fence gives back all its reed from that season on, and clearing leaves no fence from that season on.
+- Keeping a fence up makes winter its last season, and changes nothing else about it or any other fence. It's refused, with nothing changed, just when a season hasn't the reed, and the first such season is named.
+- Taking a fence down in a later season than its first, and then keeping it up, gives the very year that it would have given standing to winter.
+
+Three more rules are proved only as separate steps. That a drag on the map follows them is only tested.
+- A fence that breaks no rule is accepted.
+- A new fence stands from the season being planned to winter, or to the last season of the one that was moved. It stops sooner only before a season that hasn't the reed for it.
+- A fence that's too long for the reed is cut back along its own cells, to just the meters that are left.
 
 **Earlier days** (fence, plan, draft, year, outlook)
 - Planting, moving, stretching, removing, clearing and keeping up leave the earlier seasons' fences as they were. Two plans with the same fences before a season have the same sand on every evening up to its eve.
-- A desert that's offered for planning is the whole year's on the season's eve, or on the day when the camp is buried if that's sooner, and so is every evening before it. That holds too when it's reused from an earlier plan or a later season.
+- The desert that you plan on is the one that the year then has on the evening before the season, or on the day when the camp is buried if that's sooner. Every earlier evening matches too, even when the page reuses a desert that it worked out before.
 
 **Working out a year never panics and always ends,** for any dig and any fences, unless memory runs out. That no pile outgrows its byte rests on a check before every landing, and not on how dunes behave.
 
@@ -102,13 +108,13 @@ A dig opens on spring, and "Change the fences" returns to the season last planne
 - They say what the wind may do, and not that it does anything. A desert where nothing moved would meet them.
 - They follow every change to a cell's depth, but not whether the slab that moves is one of the city's.
 - They take the dig, the season and the fences as given. That the page passes the right ones, and shows the answers, is only tested.
-- Apart from working out a year, nothing is proved free of panics, and the other claims cover only the calls that finish.
-- They share a few small definitions with the code, which are only tested: a cell's depth, column and row, the map's bounds, which cells an area has, the steps of the eight headings, each day's luck, which season a day is in, whether a fence stands in a season, adding up a season's reed, whether two fences have the same ends, and looking up a dig's record.
+- Apart from working out a year, nothing is proved free of panics, and the other rules are proved only for steps that finish.
+- They share a few small definitions with the code, which are only tested: a cell's depth, column and row, the map's bounds, which cells an area has, the steps of the eight headings, each day's luck, the year's length, which season a day is in, whether a fence stands in a season, adding up a season's reed, whether two fences have the same ends, and looking up a dig's record.
 
 ## What's only tested
 
 - That the wind does move sand, and with what chances: where slabs land, how piles mix, and that fences build dunes and dig behind them.
-- That a fence's cells keep close to its line, and dragging, putting down and deleting one. Random changes in every season, keeping up among them, are compared with a model.
+- That a fence's cells keep close to its line, that a drag plants it where it was drawn, that moving one takes the old one down, and that Delete removes the right one. Random changes in every season, keeping up among them, are compared with a model.
 - Each dig's own numbers, such as its 7, 10 or 14 days. Doing nothing earns no star, the foreman's plan earns one, and three can be won.
 - All that the page shows and does, including which season it shows, that planning records no score, and that fences can't be changed while a desert is on its way, after the camp is buried or once the year has begun. Page tests play all three digs by pointer, and plan a season by touch and keyboard too. They read back the page's figures, its lists and pixels of its maps.
 - That "Keep up" is offered for the right fences, acts on its own row's, is one step of Undo and leaves the focus in the list.
