@@ -34,3 +34,35 @@ All of it was on the built site, in Chromium.
 - Storage that's full or blocked, and going offline. The page says so each time.
 - A tab from before seasons (9f26c65, built with today's Stet) beside a new one. It refused to save and said so, so the loss that README.md warns of wasn't seen.
 - The temple with 160 fences, where winter's desert and the year each take about 0.6 s, and 60 quick changes of season.
+
+## 2027-01-09, a second look, at 3480b73
+
+This looked where the first didn't: at what the maps draw, the time-lapse, and what a browser can do to an open page. It found one new bug, in the drawing. The code hasn't changed, so the two above are still open.
+
+### Bug
+
+**3. After the browser resets its graphics, the map is blank, and then shows the uncovered city as sand.**
+- Input: at the inn, plant (24,14) to (24,30), start the seasons, and choose autumn. Have the browser restart its graphics process, which a driver's reset or a shortage of memory can do. Here it was forced, by sending Chromium the DevTools command `Browser.crashGpuProcess`. Wait a few seconds, and play on to day 187.
+- Right answer: the map as it was, with the Kitchen's floor, its walls and the streets laid bare. The browser gives the canvases back, and tells the page so. SPEC.md's time-lapse shows the streets being exposed, and README.md says that which cells are bare comes from the day on show.
+- What it did: all three canvases stayed empty, with no message. Playing brought back the dunes and the fence, but not the ground. So every bare cell is the color of sand, and "Kitchen" is announced over what looks like a buried room. Switching views, skipping and Replay don't bring the city back, but "Change the fences" does. A reset while planning leaves no dunes, survey or fences, even 30 s later, and autumn's desert then lacks its bare ground too. No saved work is lost.
+
+### For the owner to decide
+
+- **A pinch on the map plants a fence, and doesn't zoom.** At 390 by 800, where a cell is under 4 px, spreading two fingers planted and saved 15 m. A pinch off the map does zoom. Undo takes the fence back.
+- **A tap that slips by 1 px can move a fence.** On that phone, such a tap on the foreman's fence in autumn took it down and planted a new one a meter east, which changed the year. A real phone may filter out so small a slip.
+- **A look at another dig empties Undo,** so a plan that was just cleared can't be had back, unless it's the best one. README.md says that only of a change in another tab.
+- With high contrast forced on a dark theme, the six swatches in the plan's legend are all black, and the chosen season's name is black on dark gray.
+- While the Pace menu has the focus, the keys P, comma, period and ? do nothing.
+- The camp's bar stays gold even at 10 slabs, and only its figure turns red. The code's comment says that the gauge turns red.
+- At 320 px wide, the row of digs makes the page scroll sideways by 21 px. At 390 by 800, a notice such as "Drag out a fence at least 2 m long" covers most of "Start the seasons" while it shows.
+- README.md says that only the camp's average counts. At the inn, (37,29) to (17,53), cleared and planted again each season, sees out the year, though the model has 20 slabs on one of the camp's cells.
+
+### What was tried
+
+All of it was on the built site, in Chromium, with touch emulated.
+- 980 random steps by mouse, touch and keyboard on all three digs, with keys pressed in the middle of a drag, and the slider, views and seasons used in any order. After each, the canvases were read cell by cell against a separate model: bare ground, the plan of what's glimpsed, the sand map's dots and their colors, the shelter's dots, and the fences' ends. All matched.
+- The camp buried on days 180, 181, 270 and 360 exactly. Planning and the verdict were right each time.
+- README.md's gap about the tallest pile. In the model, 2,024 plans, about half of them planted again each season, raised 32 slabs at most. That's above its 23, and far below 255.
+- Leaving and coming Back while a year plays, while it's worked out, and after another tab's change. Restarting the browser. A worker that's 4 s late while digs are switched, and a login page served in its place. None did harm.
+- Shortcuts with the guide open, Caps Lock, a Russian layout, and held keys.
+- 100 years in one tab, which kept memory to about 4 MB of heap, and the fast pace on a processor slowed six times, which kept time.
