@@ -9,10 +9,6 @@ A game in a web page. A city lies under the sand, and you have no shovels, only 
 
 It's written in Stet, whose pages are experimental. It has only been tried in Chromium.
 
-## A question for the owner
-
-**What should "Keep up" do when a later season hasn't the reed?** The ticket has the fence stand to the year's end and no other fence change, but no season may take more reed than the cart holds. At the inn, plant 30 m in autumn and then 21 m in spring: keeping the second up would take 51 m of autumn's 50. For now the cart wins, so the press changes nothing and the page names the season. The fence could instead be kept for as long as the reed lasts, but then it wouldn't give the year of one that never came down.
-
 ## How to play
 
 1. Choose one of the three digs, and read its winds under the map.
