@@ -1,4 +1,16 @@
-import test_tabs { BrowserTab, TestColor, css, becomes_true }
+import test_tabs { BoundingBox, BrowserTab, TestColor, css, becomes_true, open_blank_tab }
+
+pub fn fence_list(tab: BrowserTab) -> List<Text> {
+  tab.texts(css(".fences :is(.meters, small)")).chunks(2).map(row => row.join(", "))
+}
+
+pub fn open_phone(width: Int, height: Int) -> BrowserTab {
+  tab = open_blank_tab()
+  tab.add_touch_screen()
+  tab.resize(width, height)
+  tab.visit("/")
+  tab
+}
 
 // The color of one of the map's canvases, in the middle of a cell.
 pub fn color_of(tab: BrowserTab, canvas: Str, x: Int, y: Int) -> TestColor {
@@ -50,4 +62,16 @@ pub fn rooms_found(tab: BrowserTab) -> List<Text> {
 pub fn pixel_of(tab: BrowserTab, x: Int, y: Int) -> (F64, F64) {
   map = tab.bounding_box(css(".map"))
   ((F64(x) + 0.5) * map.width / 96.0, (F64(y) + 0.5) * map.height / 60.0)
+}
+
+pub fn is_in_view(box: BoundingBox, width: Int, height: Int) -> Bool {
+  0.0 <= box.x <= F64(width) - box.width and 0.0 <= box.y <= F64(height) - box.height
+}
+
+// Slides a finger between two points of the window, whatever is under it.
+pub fn swipe(tab: BrowserTab, from: (F64, F64), to: (F64, F64)) {
+  page = tab.bounding_box(css("html"))
+  tab.finger_down(css("html"), from.0 - page.x, from.1 - page.y)
+  tab.finger_move(css("html"), to.0 - page.x, to.1 - page.y)
+  tab.finger_up()
 }

@@ -1,6 +1,7 @@
-import test_tabs { BrowserTab, TestColor, css, open_blank_tab, open_tab }
+import test_tabs { BrowserTab, TestColor, css, open_tab }
 import ../helpers {
-  plan_season, color_of, drag, pixel_of, press_season, rooms_found, run_to, wait_for_desert,
+  plan_season, color_of, drag, fence_list, open_phone, pixel_of, press_season, rooms_found, run_to,
+  wait_for_desert,
 }
 
 with test_tabs
@@ -12,10 +13,6 @@ fn text_of(tab: BrowserTab, selector: Str) -> Text { tab.texts(css(selector)).jo
 fn season_shown(tab: BrowserTab) -> Text { text_of(tab, ".prompt h3, .eve") }
 
 fn gauges(tab: BrowserTab) -> Text { text_of(tab, ".so-far summary, .camp-depth, .reed-left") }
-
-fn fence_list(tab: BrowserTab) -> List<Text> {
-  tab.texts(css(".fences :is(.meters, small)")).chunks(2).map(row => row.join(", "))
-}
 
 // This visits every season, and ends on spring.
 fn reed_by_season(tab: BrowserTab) -> List<Int?> {
@@ -274,14 +271,6 @@ test "a season is chosen and planned by keyboard" {
   expect fence_list(tab) == []
   for key in ["tab", "enter"] { tab.press(key) }
   expect fence_list(tab) == ["5 m, spring only"]
-}
-
-fn open_phone(width: Int, height: Int) -> BrowserTab {
-  tab = open_blank_tab()
-  tab.add_touch_screen()
-  tab.resize(width, height)
-  tab.visit("/")
-  tab
 }
 
 test "a season is chosen and planned by touch, on a phone" {

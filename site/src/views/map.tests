@@ -1,0 +1,49 @@
+import test_tabs { BrowserTab, becomes_true, css }
+import ../helpers { drag, fence_list, is_in_view, open_phone, rooms_found, swipe }
+
+with test_tabs
+
+// Swipes along the screen's left side until the target is wholly in view.
+fn swipe_to(tab: BrowserTab, target: Str, width: Int, height: Int) {
+  for _ in 0..30 {
+    box = tab.bounding_box(target)
+    if is_in_view(box, width, height) { return }
+    beyond = if box.y < 0.0 { box.y - 4.0 } else { box.y + box.height + 4.0 - F64(height) }
+
+    // A swipe has to go some way before it scrolls at all.
+    distance = beyond.clamp(-120.0, 120.0) + if beyond < 0.0 { -15.0 } else { 15.0 }
+    swipe(tab, (22.0, 170.0), (22.0, 170.0 - distance))
+  }
+
+  expect is_in_view(tab.bounding_box(target), width, height)
+}
+
+test "on a phone that's turned sideways, the map fits, and swipes beside it reach every control" {
+  set_time_limit(240s)
+  (width, height) = each((800, 390), (667, 375), (844, 340))
+  tab = open_phone(width, height)
+  swipe_to(tab, css(".map"), width, height)
+  drag(tab, 24, 14, 24, 30)
+  for _ in 0..6 { swipe(tab, (22.0, 300.0), (22.0, 40.0)) }
+  page = tab.bounding_box(css(".app"))
+  expect page.y + page.height < F64(height + 1)
+  for target in ["Undo", "Start the seasons"] { swipe_to(tab, target, width, height) }
+  expect fence_list(tab) == ["16 m, all year"]
+  tab.tap("Start the seasons")
+  expect becomes_true(1s, () => tab.is_visible("Pause"))
+  swipe_to(tab, "Skip to the end", width, height)
+  tab.tap("Skip to the end")
+  expect rooms_found(tab)
+    == ["2 found on day 110", "3 found on day 125", "4 found on day 185", "5 found on day 128"]
+}
+
+test "where there's the height for it, the map is as wide as the seasons under it" {
+  tab = open_phone(390, 800)
+  for (width, height, map_width) in [
+    (390, 800, 371.0), (768, 1024, 749.0), (1366, 650, 720.0), (1280, 800, 904.0),
+  ] {
+    tab.resize(width, height)
+    expect tab.bounding_boxes(css(".map, .seasons")).map(box => box.width.round())
+      == [map_width, map_width]
+  }
+}
