@@ -1,5 +1,5 @@
-import test_tabs { BrowserTab, becomes_true, css }
-import ../helpers { drag, fence_list, is_in_view, open_phone, rooms_found, swipe }
+import test_tabs { BoundingBox, BrowserTab, becomes_true, css }
+import ../helpers { drag, fence_list, is_in_view, open_phone, rooms_found, run_to, swipe }
 
 with test_tabs
 
@@ -45,5 +45,26 @@ test "where there's the height for it, the map is as wide as the seasons under i
     tab.resize(width, height)
     expect tab.bounding_boxes(css(".map, .seasons")).map(box => box.width.round())
       == [map_width, map_width]
+  }
+}
+
+// The widest strip of the screen that's clear of the map, when the page is scrolled to the worst
+// place. That's with the map in the middle, since the room above and below is then split evenly.
+fn least_room(map: BoundingBox, width: Int, height: Int) -> F64 {
+  max(max(map.x, F64(width) - map.x - map.width), (F64(height) - map.height) / 2.0)
+}
+
+test "on any screen, the whole map fits in its true shape, and leaves room to swipe" {
+  set_time_limit(240s)
+  tab = open_phone(390, 800)
+  if each(false, true) { run_to(tab, 1) }
+  for width in [320, 480, 568, 667, 740, 844, 896, 897, 1024, 1366, 1920] {
+    for height in [240, 320, 375, 430, 500, 600, 800] {
+      tab.resize(width, height)
+      map = tab.bounding_box(css(".map"))
+      expect is_in_view(BoundingBox { ..map, y: 0.0 }, width, height)
+      expect (map.width - 1.6 * map.height).abs() < 1.0
+      expect least_room(map, width, height) >= 44.0
+    }
   }
 }
