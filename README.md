@@ -57,6 +57,10 @@ A dig opens on spring, and "Change the fences" returns to the season last planne
 - If the camp is buried first, the map shows that evening, with the fences that stood then. The reed gauge and the list are still the chosen season's, and later fences stay in the plan.
 - On a phone, the gauges and the list of fences come straight under the season buttons, ahead of the story and the goals.
 
+### Handling and seeing the map
+
+- The whole map fits within the screen's height, in its true shape. However far the page is scrolled, there's room off the map, at least 44 px each way, where a swipe scrolls.
+
 ## What's proved
 
 **The count of slabs** (sand, flight, desert, year, whereabouts)
@@ -115,6 +119,7 @@ Three more rules are proved only as separate steps. That a drag on the map follo
 - All that the page shows and does, including which season it shows, that planning records no score, and that fences can't be changed while a desert is on its way, after the camp is buried or once the year has begun. Page tests play all three digs by pointer, and plan a season by touch and keyboard too. They read back the page's figures, its lists and pixels of its maps.
 - That "Keep up" is offered for the right fences, acts on its own row's, is one step of Undo and leaves the focus in the list.
 - That a phone of 390 by 800 shows the map, the gauges and a fence's row together, and that the plan's streets have a contrast of 3 with open ground and with walls. The scale's backing on the sand map is read back, but that it's readable was only judged by eye.
+- That the map fits and leaves room to swipe, on screens from 320 by 240 to 1920 by 800, and that three phones turned sideways can get to the controls.
 - That saves keep their seasons, and that those from before seasons still open.
 - That tabs keep in step. Two play at once against a model.
 - That a season's desert and a year get through a real worker, and that the page says so and can try again if the worker won't load. test/built_site.py plays the temple on the built site.

@@ -66,6 +66,8 @@ h2 { margin: 0; font-size: 1.35rem; font-weight: 500 }
 
 .map {
   position: relative;
+  width: min(100%, (100svh - 1rem) * 1.6);
+  margin-inline: auto;
   aspect-ratio: 96 / 60;
   container-type: inline-size;
   overflow: hidden;
@@ -73,6 +75,11 @@ h2 { margin: 0; font-size: 1.35rem; font-weight: 500 }
   background: #e3a95f;
   color: var(--ink);
   user-select: none;
+}
+
+/* A finger on the map can't scroll. With no panel beside it, leave room at its sides or else above and below. */
+@media (max-width: 56rem) {
+  .map { --room: 48px; max-width: max(100% - 2 * var(--room), (100svh - 2 * var(--room)) * 1.6) }
 }
 
 .map canvas { position: absolute; inset: 0; width: 100%; height: 100% }
