@@ -18,6 +18,10 @@ pub fn color_of(tab: BrowserTab, canvas: Str, x: Int, y: Int) -> TestColor {
   tab.color_at(css(canvas), left, top)
 }
 
+pub fn is_fence_drawn(tab: BrowserTab, x: Int, y: Int) -> Bool {
+  color_of(tab, "#marks", x, y).a == 255
+}
+
 pub fn point_at_cell(tab: BrowserTab, x: Int, y: Int) {
   (left, top) = pixel_of(tab, x, y)
   tab.point_at(css(".map"), left, top)

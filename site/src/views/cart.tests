@@ -1,7 +1,7 @@
 import test_tabs { BrowserTab, TestColor, css, open_tab }
 import ../helpers {
-  plan_season, color_of, drag, fence_list, open_phone, pixel_of, press_season, rooms_found, run_to,
-  wait_for_desert,
+  plan_season, color_of, drag, fence_list, is_fence_drawn, open_phone, pixel_of, press_season,
+  rooms_found, run_to, wait_for_desert,
 }
 
 with test_tabs
@@ -22,10 +22,6 @@ fn reed_by_season(tab: BrowserTab) -> List<Int?> {
       text_of(tab, ".reed-left").cut(' ').0.to_int()
     })
     .reversed()
-}
-
-fn is_fence_drawn(tab: BrowserTab, x: Int, y: Int) -> Bool {
-  color_of(tab, "#marks", x, y).a == 255
 }
 
 test "a season is planned on its eve's sand, and the year then bears it out" {
