@@ -3,7 +3,7 @@
 A game in a web page. A city lies under the sand, and you have no shovels, only a survey of its walls and a cartload of reed fences. A fence traps sand and starves the ground behind it, so the wind digs there. Place your fences, start the seasons, and hope that the dunes you've raised don't walk onto your camp.
 
     stet run --watch    # serves it at http://127.0.0.1:8080
-    stet test --scripts # the page tests and the script need Chromium
+    stet test --scripts # the page tests and the scripts need Chromium
     stet prove
     stet release        # writes the site to site/dist
 
@@ -60,6 +60,8 @@ A dig opens on spring, and "Change the fences" returns to the season last planne
 ### Handling and seeing the map
 
 - The whole map fits within the screen's height, in its true shape. However far the page is scrolled, there's room off the map, at least 44 px each way, where a swipe scrolls.
+- **Scrolling or zooming never changes the plan.** One finger plants where it's drawn, at any zoom, so long as it lands on the map. Two fingers zoom the page, as they do off it.
+- When a second finger lands on the map, any fence in hand is let go, with no message and no step of Undo. No finger plants or moves a fence until they've all lifted. A second finger that lands off the map ends a drag only if the two then pinch.
 
 ## What's proved
 
@@ -120,6 +122,7 @@ Three more rules are proved only as separate steps. That a drag on the map follo
 - That "Keep up" is offered for the right fences, acts on its own row's, is one step of Undo and leaves the focus in the list.
 - That a phone of 390 by 800 shows the map, the gauges and a fence's row together, and that the plan's streets have a contrast of 3 with open ground and with walls. The scale's backing on the sand map is read back, but that it's readable was only judged by eye.
 - That the map fits and leaves room to swipe, on screens from 320 by 240 to 1920 by 800, and that three phones turned sideways can get to the controls.
+- That a pinch zooms, and that only one finger's drag on the map changes the plan. test/touch.py and test/gestures.py try that on the built site, with Chromium's emulated touch and not a real phone's.
 - That saves keep their seasons, and that those from before seasons still open.
 - That tabs keep in step. Two play at once against a model.
 - That a season's desert and a year get through a real worker, and that the page says so and can try again if the worker won't load. test/built_site.py plays the temple on the built site.

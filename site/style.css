@@ -124,7 +124,7 @@ h2 { margin: 0; font-size: 1.35rem; font-weight: 500 }
 .eve { position: absolute; left: 1.5cqw; bottom: 1.2cqw; font: 600 max(0.6rem, 1.5cqw) var(--font-heading) }
 .map.blank > :not(.fencing, .breeze) { visibility: hidden }
 
-.fencing { position: absolute; inset: 0; cursor: crosshair; touch-action: none; outline-offset: -3px }
+.fencing { position: absolute; inset: 0; cursor: crosshair; touch-action: manipulation; outline-offset: -3px }
 .fencing.over-fence { cursor: grab }
 .fencing[aria-disabled="true"] { cursor: not-allowed }
 

@@ -100,16 +100,13 @@ test "a fence's lee is shown for the season that's picked" {
   expect tab.attribute(css(".breeze"), "style") is some(style) and style.contains("90deg")
 }
 
-test "a second finger is ignored, and a touch that the browser cancels plants nothing" {
+test "a touch that the browser cancels plants nothing" {
   tab = open_blank_tab()
   tab.add_touch_screen()
   tab.visit("/")
-  (from, to, elsewhere) = (pixel_of(tab, 10, 10), pixel_of(tab, 10, 22), pixel_of(tab, 80, 50))
+  (from, to) = (pixel_of(tab, 10, 10), pixel_of(tab, 10, 22))
   tab.finger_down(css(".map"), from.0, from.1)
   tab.finger_move(css(".map"), to.0, to.1)
-  tab.finger_down(css(".map"), elsewhere.0, elsewhere.1, finger: 2)
-  tab.finger_move(css(".map"), elsewhere.0, to.1, finger: 2)
-  tab.finger_up(finger: 2)
   expect cart(tab) == "38 of 50 m" and fence_list(tab) == []
   tab.cancel_touch()
   expect cart(tab) == "50 of 50 m" and fence_list(tab) == []

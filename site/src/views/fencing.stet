@@ -1,4 +1,5 @@
 // The layer of the map on which fences are placed, by pointer or by keyboard.
+import browser
 import ../draft { fence_near, finger_reach, pointer_reach }
 import ../expedition
 import ../grid { Spot, columns, rows }
@@ -11,7 +12,7 @@ const long_stride = 5
 pub view Fencing() {
   var cursor = Spot { x: 20, y: 10 }
 
-  // Only the pointer that picked up a fence can move it, so that a second finger does nothing.
+  // Only the pointer that picked up a fence can move it.
   var holder: Int? = none
 
   fn move_cursor(spot: Spot) {
@@ -20,7 +21,12 @@ pub view Fencing() {
   }
 
   fn press(event: PointerEvent) {
-    if event.button != 0 or @holder is not none { return }
+    if is_second_finger(event) {
+      planning.let_go()
+      return
+    }
+
+    if event.button != 0 or @holder is not none or is_beside_map(event) { return }
     @holder = event.id
     @cursor = spot_under(event)
     planning.pick_up(@cursor, if event.touch { finger_reach } else { pointer_reach })
@@ -35,6 +41,12 @@ pub view Fencing() {
     if @holder != event.id { return }
     @holder = none
     if is_finished { planning.put_down() } else { planning.let_go() }
+  }
+
+  // One finger draws. Any other touch is left to the browser, which cancels the drag if it scrolls
+  // or zooms. With `touch-action: pinch-zoom` it doesn't, once the first finger has begun to slide.
+  fn keep_page_still(touch: TouchEvent) {
+    if @holder is not none and touch.touches.size == 1 { touch.prevent_default() }
   }
 
   fn press_key(event: KeyEvent) {
@@ -68,6 +80,7 @@ pub view Fencing() {
     on.pointermove={follow(event)}
     on.pointerup={release(event, true)}
     on.pointercancel={release(event, false)}
+    on.mount={element.on_touchmove(touch => keep_page_still(touch), passive: false)}
     on.keydown={press_key(event)}
     on.blur={
       @holder = none
@@ -96,6 +109,16 @@ view Lengths() {
       "Drag a fence" <br/> "across the wind"
     </Pin>
   }
+}
+
+// A finger is the primary one only if no other was down when it landed, on the map or off it.
+fn is_second_finger(event: PointerEvent) -> Bool {
+  event.touch and browser.event_of(event.handle)?.as<browser.PointerEvent>()?.is_primary == false
+}
+
+// The browser also gives the map a finger that lands just outside it.
+fn is_beside_map(event: PointerEvent) -> Bool {
+  event.touch and not (0.0 <= event.x <= event.width and 0.0 <= event.y <= event.height)
 }
 
 fn spot_under(event: PointerEvent) -> Spot {
