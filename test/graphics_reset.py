@@ -33,25 +33,41 @@ def reset_graphics(tab):
     expect_soon("the canvases to be lost", lambda: tab.evaluate("is_lost"))
 
 
-def expect_map_to_come_back(tab, what):
+def expect_map_to_come_back(tab, what, leave=lambda: None, go_back=lambda: None):
+    """The page may leave this map before the reset, and go back to it while the graphics are away."""
     before = picture_of_map(tab)
+    leave()
     reset_graphics(tab)
+    go_back()
     expect_soon(f"the map of {what} to come back", lambda: picture_of_map(tab) == before)
 
 
-with open_tab(1280, 800) as tab:
-    plant(tab)
-    tab.press("Start the seasons")
-    pause_on(tab, 187)
-    for lens in ["Time-lapse", "Plan of the city", "Where the sand went"]:
+def play_from(tab, day):
+    pause_on(tab, day)
+    tab.press("Play")
+
+
+LENSES = ["Time-lapse", "Plan of the city", "Where the sand went"]
+
+for place, lens in enumerate(LENSES):
+    with open_tab(1280, 800) as tab:
+        plant(tab)
+        tab.press("Start the seasons")
+        pause_on(tab, 187)
         tab.press(lens)
         expect_map_to_come_back(tab, f"day 187 in {lens}")
+        expect_map_to_come_back(tab, f"day 187 in {lens}, after a second reset,")
+        expect_map_to_come_back(tab, lens, lambda: tab.press(LENSES[place - 1]), lambda: tab.press(lens))
+        pause_on(tab, 360)
+        expect_map_to_come_back(tab, f"the year's end in {lens}", lambda: play_from(tab, 335))
 
 with open_tab(1280, 800) as tab:
     plant(tab)
+    expect_map_to_come_back(tab, "spring")
     tab.press("Autumn")
     tab.wait_for(".so-far")
     expect_map_to_come_back(tab, "autumn")
+    expect_map_to_come_back(tab, "autumn", lambda: tab.press("Summer"), lambda: tab.press("Autumn"))
     expect(
         "the figures",
         tab.texts(".eve, .so-far summary, .camp-depth, .reed-left"),
