@@ -17,9 +17,18 @@ const steadying_days = 3
 
 var texture = dunes.Texture()
 
+// When the browser resets its graphics, it gives each canvas back blank. So every layer is
+// repainted when this changes.
+var canvases_restored = 0
+
+// The event doesn't bubble, so it's caught on its way down.
+pub fn repaint_when_restored(map: HTMLElement) {
+  map.on_contextrestored(_ => @canvases_restored += 1, capture: true)
+}
+
 pub view Ground() {
   task paint {
-    restart on expedition.dig.id
+    restart on @canvases_restored, expedition.dig.id
 
     await next_draw()
     ruins.paint(fresh_pen(document.element("canvas#ground")) else return, expedition.dig)
@@ -30,7 +39,7 @@ pub view Ground() {
 
 pub view Dunes() {
   task paint {
-    restart on expedition.dig.id, replay.year_shown.fences, replay.day_shown
+    restart on @canvases_restored, expedition.dig.id, replay.year_shown.fences, replay.day_shown
 
     await next_draw()
     pen = fresh_pen(document.element("canvas#dunes")) else return
@@ -43,7 +52,7 @@ pub view Dunes() {
 
 pub view SitePlan() {
   task paint {
-    restart on replay.day
+    restart on @canvases_restored, replay.day
 
     await next_draw()
     pen = fresh_pen(document.element("canvas#site-plan")) else return
@@ -55,7 +64,7 @@ pub view SitePlan() {
 
 pub view SandMap() {
   task paint {
-    restart on replay.day
+    restart on @canvases_restored, replay.day
 
     await next_draw()
     pen = fresh_pen(document.element("canvas#sand-map")) else return
@@ -69,7 +78,8 @@ pub view Marks() {
   live walls = expedition.dig.walls()
 
   task paint {
-    restart on expedition.dig.id,
+    restart on @canvases_restored,
+      expedition.dig.id,
       replay.year_shown.fences,
       replay.day_shown,
       replay.fences_shown,

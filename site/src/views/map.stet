@@ -1,10 +1,11 @@
 // The map, with the layers that suit what the player is doing.
+import browser
 import ../expedition
 import ../planning
 import ../replay
 import ./breeze { Breeze }
 import ./fencing { Fencing }
-import ./layers { Dunes, Ground, Marks, SandMap, SitePlan }
+import ./layers { Dunes, Ground, Marks, SandMap, SitePlan, repaint_when_restored }
 import ./pin { Pin }
 
 // A room's name shows on the map for this many days after it's discovered.
@@ -21,6 +22,7 @@ pub view DesertMap() {
     class.blank={is_blank}
     class.in-year={replay.year is not none}
     class.faded={replay.lens == :sand_map}
+    on.mount={repaint_when_restored(element)}
   >
     <Ground/>
     if replay.lens == :plan { <SitePlan/> } else { <Dunes/> }
