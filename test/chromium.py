@@ -72,9 +72,9 @@ class Tab:
         self.evaluate(f"{button}.click()")
         self.settle()
 
-    def touch(self, change, fingers):
+    def touch(self, change, fingers, **details):
         points = [{"id": finger, "x": x, "y": y} for finger, (x, y) in fingers.items()]
-        self.send("Input.dispatchTouchEvent", type=change, touchPoints=points)
+        self.send("Input.dispatchTouchEvent", type=change, touchPoints=points, **details)
 
     def land(self, finger, point):
         self.fingers[finger] = point
