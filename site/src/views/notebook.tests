@@ -1,5 +1,5 @@
 import test_tabs { BrowserTab, css, open_tab, wait }
-import ../helpers { drag, fence_list }
+import ../helpers { drag, fence_list, plan_season, run_to }
 
 with test_tabs
 
@@ -29,4 +29,47 @@ test "a later click removes the next fence, and so does each press of Enter" {
   tab.press_in("Remove fence 1, of 10 m", "enter")
   tab.press("enter")
   expect fence_list(tab) == ["14 m, all year"]
+}
+
+// Presses the button once and then twice, and leaves the plan as it was.
+fn expect_double_click_to_count_once(tab: BrowserTab, button: Str) {
+  before = tab.stored(:local, "expedition")
+  tab.click(button)
+  once = tab.stored(:local, "expedition")
+  tab.press("ctrl+z")
+  tab.double_click(button)
+  expect once != before and tab.stored(:local, "expedition") == once
+  expect tab.is_visible("Start the seasons")
+  tab.press("ctrl+z")
+  expect tab.stored(:local, "expedition") == before
+}
+
+test "a double click on any button that changes the list does just what one click does" {
+  set_time_limit(240s)
+  tab = open_tab("/")
+  tab.click("Ask the foreman")
+  run_to(tab, 360)
+  tab.click("Change the fences")
+  tab.click("Clear")
+  plant_three(tab)
+  plan_season(tab, "Summer")
+  tab.click("Remove fence 2, of 12 m")
+  plan_season(tab, "Spring")
+
+  // The list has one column or two, and the page may be scrolled to its foot.
+  (width, height) = each((1280, 800), (390, 800), (800, 390))
+  tab.resize(width, height)
+  expect_double_click_to_count_once(tab, "Keep up fence 2, of 12 m")
+  for rows in reverse 1..=3 {
+    expect_double_click_to_count_once(tab, "Put those fences back")
+    for row in 1..=rows {
+      expect_double_click_to_count_once(tab, css(".fences li:nth-child({row}) .icon"))
+    }
+
+    tab.click(css(".fences li:first-child .icon"))
+  }
+
+  for button in ["Ask the foreman", "Put those fences back"] {
+    expect_double_click_to_count_once(tab, button)
+  }
 }
