@@ -1,4 +1,5 @@
 // The panel beside the map.
+import browser
 import icons { Icon }
 import ../expedition
 import ../findings
@@ -12,9 +13,19 @@ import ./ledger { Ledger }
 import ./timeline { describe }
 
 pub view Notebook() {
-  <aside class="notebook" class.briefing={replay.year is none}>
+  <aside
+    class="notebook"
+    class.briefing={replay.year is none}
+    on.mount={ignore_double_clicks(element)}
+  >
     if replay.year is none { <Briefing/> } else { <Diary/> }
   </aside>
+}
+
+// A press here can slide another button under the pointer, so only the first click of a run counts.
+// A key's press has a count of 0.
+fn ignore_double_clicks(panel: HTMLElement) {
+  panel.on_click(click => if click.detail > 1 { click.stop_propagation() }, capture: true)
 }
 
 view Briefing() {
