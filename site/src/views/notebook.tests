@@ -1,5 +1,5 @@
 import test_tabs { BrowserTab, css, open_tab, wait }
-import ../helpers { drag, fence_list, plan_season, run_to }
+import ../helpers { drag, fence_list, is_in_view, plan_season, run_to }
 
 with test_tabs
 
@@ -71,5 +71,40 @@ test "a double click on any button that changes the list does just what one clic
 
   for button in ["Ask the foreman", "Put those fences back"] {
     expect_double_click_to_count_once(tab, button)
+  }
+}
+
+// Each row of the list then has Keep up and Remove.
+fn plan_eight_fences(tab: BrowserTab) {
+  for x in 6..=48 by 6 { drag(tab, x, 3, x, 8) }
+  plan_season(tab, "Autumn")
+  tab.click("Clear")
+  plan_season(tab, "Summer")
+}
+
+fn is_focus_in_clear_view(tab: BrowserTab, width: Int, height: Int) -> Bool {
+  box = tab.bounding_box(css(":focus"))
+  is_in_view(box, width, height) and not box.overlaps(tab.bounding_box(css("#start")))
+}
+
+test "Tab and Shift+Tab keep each of the list's buttons in view, and clear of Start the seasons" {
+  set_time_limit(240s)
+  tab = open_tab("/")
+  plan_eight_fences(tab)
+  (width, height) = each((1366, 650), (390, 664))
+  tab.resize(width, height)
+  tab.focus("How to play")
+  for _ in 0..12 {
+    if not tab.is_focused("Keep up fence 1, of 5 m") { tab.press("tab") }
+  }
+
+  for key in ["tab", "shift+tab"] {
+    for _ in 0..15 {
+      expect is_focus_in_clear_view(tab, width, height)
+      tab.press(key)
+    }
+
+    last = if key == "tab" { "Remove fence 8, of 5 m" } else { "Keep up fence 1, of 5 m" }
+    expect tab.is_focused(last) and is_focus_in_clear_view(tab, width, height)
   }
 }
