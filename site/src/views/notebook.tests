@@ -108,3 +108,43 @@ test "Tab and Shift+Tab keep each of the list's buttons in view, and clear of St
     expect tab.is_focused(last) and is_focus_in_clear_view(tab, width, height)
   }
 }
+
+// Presses the key for as long as it leads to another of the panel's controls, and counts them.
+fn walk_panel(tab: BrowserTab, key: Str, width: Int, height: Int) -> Int {
+  var visited = 0
+  loop {
+    tab.press(key)
+    if tab.count(css(".notebook :focus:not(#start)")) == 0 { return visited }
+    expect is_focus_in_clear_view(tab, width, height)
+    visited += 1
+  }
+}
+
+test "on any screen, each control in the panel is in clear view when it takes the focus" {
+  set_time_limit(240s)
+  tab = open_tab("/")
+  plan_eight_fences(tab)
+  for (width, height) in [(320, 180), (360, 640), (667, 375), (768, 700), (932, 430), (1920, 720)] {
+    tab.resize(width, height)
+    tab.focus("Winter: Steady north-west wind")
+
+    // Those are the list's buttons, and the rooms found so far.
+    for key in ["tab", "shift+tab"] { expect walk_panel(tab, key, width, height) == 17 }
+  }
+}
+
+test "Undo and Redo never push the focus behind Start the seasons" {
+  set_time_limit(240s)
+  tab = open_tab("/")
+  plan_eight_fences(tab)
+  tab.click("Remove fence 8, of 5 m")
+  tab.resize(1366, 650)
+  for row in 1..=7 {
+    // Summer has a gauge and the rooms above the list, which spring hasn't.
+    plan_season(tab, "Spring")
+    tab.press_in("Keep up fence {row}, of 5 m", "tab")
+    tab.press(if row % 2 == 1 { "ctrl+z" } else { "ctrl+shift+z" })
+    expect tab.is_visible("Planning summer") and tab.is_focused("Remove fence {row}, of 5 m")
+    expect not tab.bounding_box(css(":focus")).overlaps(tab.bounding_box(css("#start")))
+  }
+}
