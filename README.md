@@ -64,6 +64,7 @@ A dig opens on spring, and "Change the fences" returns to the season last planne
 - When a second finger lands on the map, any fence in hand is let go, with no message and no step of Undo. No finger plants or moves a fence until they've all lifted. A second finger that lands off the map ends a drag only if the two then pinch.
 - **The map shows the day and the plan that the page says it does.** After the browser resets its graphics, it's painted again with no press.
 - In the panel beside the map, a double click or a double tap presses a button once, and its second click never presses one that has slid under the pointer. Each press of a key counts, however quick.
+- "Start the seasons" stays at the foot of the screen while its panel is in view. The page scrolls so that it covers no part of a control that takes the keyboard's focus, or that has it when the plan changes.
 
 ## What's proved
 
@@ -127,6 +128,7 @@ Three more rules are proved only as separate steps. That a drag on the map follo
 - That a pinch zooms, and that only one finger's drag on the map changes the plan. test/touch.py and test/gestures.py try that on the built site, with Chromium's emulated touch and not a real phone's.
 - That every view of the map comes back, pixel for pixel, when test/graphics_reset.py restarts Chromium's graphics process.
 - That a double click on a button that changes the list of fences counts once, and so does a double tap on Remove.
+- That Tab and Shift+Tab show each of the panel's controls clear of "Start the seasons", on eight screens.
 - That saves keep their seasons, and that those from before seasons still open.
 - That tabs keep in step. Two play at once against a model.
 - That a season's desert and a year get through a real worker, and that the page says so and can try again if the worker won't load. test/built_site.py plays the temple on the built site.

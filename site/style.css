@@ -52,6 +52,9 @@ h2 { margin: 0; font-size: 1.35rem; font-weight: 500 }
 .notebook p { margin: 0 }
 #start { position: sticky; bottom: 0.6rem; box-shadow: 0 0 0.4rem 0.4rem var(--background) }
 
+/* The browser then scrolls a control that takes the focus clear of that button. */
+html:has(.briefing :focus:not(#start)) { scroll-padding-block: 0.5rem 4rem }
+
 @media (max-width: 56rem) {
   .app { padding-inline: 0.6rem }
   .app > main { grid-template-columns: minmax(0, 1fr) }

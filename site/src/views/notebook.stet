@@ -1,6 +1,7 @@
 // The panel beside the map.
 import browser
 import icons { Icon }
+import page
 import ../expedition
 import ../findings
 import ../planning
@@ -29,6 +30,19 @@ fn ignore_double_clicks(panel: HTMLElement) {
 }
 
 view Briefing() {
+  // The styles keep a control clear of the start button as it takes the focus, but Undo or a new
+  // desert can then push it behind.
+  task uncover_focus {
+    restart on planning.plan, planning.season, planning.readiness
+
+    await next_draw()
+    focused = ".briefing :focus-visible:not(#start)"
+    (control, start) = (page.rect(focused) else return, page.rect("#start") else return)
+    if control.overlaps(start) {
+      document.query_selector(focused)?.scroll_into_view(block: :nearest)
+    }
+  }
+
   <h2>{expedition.dig.title}</h2>
   <p class="muted">{expedition.dig.brief}</p>
   <ul class="goals">
