@@ -26,10 +26,13 @@ pub view Rooms() {
 
 // The list is folded away to leave room for the fences. The map marks the rooms that are found.
 pub view RoomsSoFar() {
-  <details class="so-far">
-    <summary><Tally/></summary>
-    <RoomList/>
-  </details>
+  // Chromium's Tab skips a <details> that's itself an item of a phone's `reading-flow`.
+  <div class="so-far">
+    <details>
+      <summary><Tally/></summary>
+      <RoomList/>
+    </details>
+  </div>
 }
 
 view Tally() {
