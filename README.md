@@ -154,4 +154,4 @@ The program is all in site/src.
 
 A year is worked out all at once in a worker, in about a second, and the page then replays it. A season's desert comes from the same code, stopped at its eve. It's kept while it's still right, so changing that season, or going back to an earlier one, needs no wait.
 
-The page uses Stet's look, icons, dialog, tabs, toasts, tooltips, shortcuts and extra/undo. It leaves extra/zoomable, since dragging on the map plants fences and can't also pan it. It leaves extra/data_table, since the rooms and the ledger are short lists in a narrow panel, with nothing to sort or filter.
+The page uses Stet's look, icons, dialog, tabs, toasts, tooltips, shortcuts and extra/undo. It leaves extra/zoomable, since dragging on the map plants fences and can't also pan it, and a pinch zooms the whole page. It leaves extra/data_table, since the rooms and the ledger are short lists in a narrow panel, with nothing to sort or filter.
