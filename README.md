@@ -128,7 +128,7 @@ Three more rules are proved only as separate steps. That a drag on the map follo
 - That a pinch zooms, and that only one finger's drag on the map changes the plan. test/touch.py and test/gestures.py try that on the built site, with Chromium's emulated touch and not a real phone's.
 - That every view of the map comes back, pixel for pixel, when test/graphics_reset.py restarts Chromium's graphics process.
 - That a double click on a button that changes the list of fences counts once, and so does a double tap on Remove.
-- That Tab and Shift+Tab show each of the panel's controls clear of "Start the seasons", on eight screens.
+- That Tab and Shift+Tab show each of the panel's controls clear of "Start the seasons", on six screens, and that Undo and Redo never push the focus behind it.
 - That saves keep their seasons, and that those from before seasons still open.
 - That tabs keep in step. Two play at once against a model.
 - That a season's desert and a year get through a real worker, and that the page says so and can try again if the worker won't load. test/built_site.py plays the temple on the built site.
