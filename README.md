@@ -26,7 +26,7 @@ The brief, SPEC.md, gives the first three.
 - **A room is discovered only after its floor stays bare for the required days in a row,** which is 7, 10 or 14 by the dig. Every cell of the floor has to be bare from one evening to the next, and one slab starts the count again. A room stays discovered if it's buried later.
 - The camp is lost when its sand averages 10 slabs. Only the average counts, however deep a part of it lies. That ends the year, and no room counts toward stars.
 - A year counts only once it's played or skipped to its end. Planning never records a score.
-- A pile holds at most 255 slabs, and the wind leaves a slab where it is if it would land on a full one. The tallest that searches of some 800 plans raised was 23, though their fences all stood for the whole year.
+- A pile holds at most 255 slabs, and the wind leaves a slab where it is if it would land on a full one. The tallest that a search of some 2,000 plans raised was 32.
 - Plans and best plans are saved with their seasons. Fences that were saved before they had seasons stand all year.
 - Tabs share each dig's fences. A change in one shows in the others, and starts their Undo afresh, but each stays on the season that it was planning. A year that's on show keeps the fences that it was run with.
 
@@ -52,7 +52,7 @@ A dig opens on spring, and "Change the fences" returns to the season last planne
 - **A fence that's kept up gives the very year that it would have given if it had never come down. Keeping it up changes no other fence,** not even the one that was planted by moving it.
 - If a later season hasn't the reed, "Keep up" changes nothing, and the page names the first such season.
 - The foreman, who's offered only when no season has a fence, and "Put those fences back" replace the whole plan, and show spring.
-- Undo and Redo show the season of their change, which is spring if it replaced the whole plan.
+- Undo and Redo show the season of their change, which is spring if it replaced the whole plan. Opening another dig empties them.
 - No change is allowed until the season's desert is ready, nor if the camp is buried before the season begins. That goes for Undo, Redo and replacing the whole plan too. The year can still be started.
 - If the camp is buried first, the map shows that evening, with the fences that stood then. The reed gauge and the list are still the chosen season's, and later fences stay in the plan.
 - On a phone, the gauges and the list of fences come straight under the season buttons, ahead of the story and the goals.

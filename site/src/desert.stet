@@ -17,7 +17,7 @@ const depth_beyond_border = 5
 pub const most_blown_in_a_day = depth_beyond_border * cell_count
 
 // Depths are kept in bytes, so the wind leaves a slab where it is if it would land on a pile this
-// tall. That's some ten times the tallest dune that any plan has been seen to raise.
+// tall. The tallest that any plan has been seen to raise is 32.
 const tallest_pile = 255
 
 // The slabs that lay over the city at the start are kept apart, to show where they end up. They
