@@ -1,11 +1,11 @@
 import test_tabs { css, open_tab }
-import ./helpers { color_of, run_to }
+import ./helpers { color_of, heading, run_to }
 
 with test_tabs
 
 test "the page opens on a city that's all under sand" {
   tab = open_tab("/")
-  expect tab.texts(css("h2")) == ["The Last Inn"]
+  expect heading(tab) == "The Last Inn"
   expect tab.texts(css(".goals li")) == [
     "A room is discovered when its whole floor stays bare for 7 days in a row.",
     "The camp is lost if its sand gets 10 slabs deep on average.",

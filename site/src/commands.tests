@@ -1,5 +1,5 @@
-import test_tabs { css, open_tab, role, wait }
-import ./helpers { drag }
+import test_tabs { open_tab, role, wait }
+import ./helpers { drag, fence_lengths, heading, press_keys }
 
 with test_tabs
 
@@ -22,15 +22,15 @@ test "each key that the guide lists does its job, and none changes the fences on
   tab = open_tab("/")
   drag(tab, 10, 10, 10, 15)
   tab.press("ctrl+z")
-  expect tab.texts(css(".fences .meters")) == []
+  expect fence_lengths(tab) == []
   tab.press("ctrl+shift+z")
   tab.press("s")
   tab.press("ctrl+z")
   wait(20ms)
-  for key in ["p", ",", ".", ".", ".", ",", "ctrl+z"] { tab.press(key) }
-  expect tab.texts(css("h2")) == ["Day 2"]
+  press_keys(tab, "p , . . . , ctrl+z")
+  expect heading(tab) == "Day 2"
   tab.press("p")
   expect tab.is_visible("Pause")
   tab.click("Change the fences")
-  expect tab.texts(css(".fences .meters")) == ["5 m"]
+  expect fence_lengths(tab) == ["5 m"]
 }

@@ -1,22 +1,20 @@
 import random
-import test_tabs { BrowserTab, TestColor, css, open_blank_tab, open_tab, wait }
+import test_tabs { BrowserTab, TestColor, css, open_tab, wait }
 import ./digs/all { digs }
-import ./helpers { color_of, drag, rooms_found, run_to }
+import ./helpers {
+  camp_depth, color_of, drag, fence_lengths, heading, is_fence_drawn, open_dig, open_saved,
+  reed_left, rooms_found, run_to,
+}
 
 with test_tabs
 
-const inn_button = css("nav button:nth-child(1)")
-const potters_button = css("nav button:nth-child(2)")
-const temple_button = css("nav button:nth-child(3)")
+// Selects the stars on a dig's button, by its place in the row of digs.
+fn stars_of(place: Int) -> Text { "nav button:nth-child({place}) .stars" }
 
-fn fence_list(tab: BrowserTab) -> List<Text> { tab.texts(css(".fences .meters")) }
-
-fn inn_stars(tab: BrowserTab) -> Text? {
-  tab.attribute(css("nav button:nth-child(1) .stars"), "aria-label")
-}
+fn inn_stars(tab: BrowserTab) -> Text? { tab.attribute(css(stars_of(1)), "aria-label") }
 
 fn stars_by_dig(tab: BrowserTab) -> List<Int> {
-  [1, 2, 3].map(place => tab.count(css("nav button:nth-child({place}) .earned")))
+  [1, 2, 3].map(place => tab.count(css("{stars_of(place)} .earned")))
 }
 
 fn dune_colors(tab: BrowserTab) -> List<TestColor> {
@@ -27,17 +25,17 @@ test "each dig has its own map, fences and Undo, and a reload keeps the fences" 
   set_time_limit(120s)
   tab = open_tab("/")
   drag(tab, 10, 10, 10, 15)
-  tab.click(potters_button)
-  expect tab.texts(css("h2")) == ["Potters' Cross"] and tab.count(css(".room-number")) == 12
-  expect fence_list(tab) == [] and tab.is_disabled("Undo")
+  open_dig(tab, "Potters' Cross")
+  expect heading(tab) == "Potters' Cross" and tab.count(css(".room-number")) == 12
+  expect fence_lengths(tab) == [] and tab.is_disabled("Undo")
   cistern = color_of(tab, "#ground", 63, 30)
   expect cistern.g > 2 * cistern.r
   drag(tab, 10, 10, 10, 18)
 
   tab.reload()
-  expect tab.texts(css("h2")) == ["Potters' Cross"] and fence_list(tab) == ["8 m"]
-  tab.click(inn_button)
-  expect fence_list(tab) == ["5 m"]
+  expect heading(tab) == "Potters' Cross" and fence_lengths(tab) == ["8 m"]
+  open_dig(tab, "The Last Inn")
+  expect fence_lengths(tab) == ["5 m"]
 }
 
 test "opening a dig redraws its dunes and its survey, though there are no fences to redraw" {
@@ -47,10 +45,10 @@ test "opening a dig redraws its dunes and its survey, though there are no fences
 
   // The inn's well house has a wall here, and the temple's library has one there.
   expect color_of(tab, "#marks", 50, 30).a > 0 and color_of(tab, "#marks", 44, 16).a == 0
-  tab.click(temple_button)
+  open_dig(tab, "The Temple of Two Winds")
   expect color_of(tab, "#marks", 50, 30).a == 0 and color_of(tab, "#marks", 44, 16).a > 0
   expect dune_colors(tab) != inn_dunes
-  tab.click(inn_button)
+  open_dig(tab, "The Last Inn")
   expect dune_colors(tab) == inn_dunes
 }
 
@@ -59,8 +57,8 @@ test "choosing the dig that's open keeps its year, and going back to plan shows 
   tab = open_tab("/")
   run_to(tab, 20)
   tab.click("Plan of the city")
-  tab.click(inn_button)
-  expect tab.texts(css("h2")) == ["Day 20"] and tab.count(css("#dunes")) == 0
+  open_dig(tab, "The Last Inn")
+  expect heading(tab) == "Day 20" and tab.count(css("#dunes")) == 0
   tab.click("Change the fences")
   expect tab.count(css("#dunes")) == 1
 }
@@ -68,10 +66,10 @@ test "choosing the dig that's open keeps its year, and going back to plan shows 
 test "the potters' dig is planned, run and scored by its own terms" {
   set_time_limit(240s)
   tab = open_tab("/")
-  tab.click(potters_button)
+  open_dig(tab, "Potters' Cross")
   expect tab.has_text(css(".goals"), "stays bare for 10 days in a row")
   expect tab.has_text(css(".goals"), "Find 5, 9 or 12 rooms")
-  expect tab.texts(css(".reed-left")) == ["45 of 45 m"]
+  expect reed_left(tab) == "45 of 45 m"
   expect tab.texts(css(".seasons small"))
     == ["Steady west wind", "Strong north wind", "Strong north-west wind", "Steady west wind"]
   drag(tab, 60, 15, 75, 15)
@@ -93,7 +91,7 @@ test "the potters' dig is planned, run and scored by its own terms" {
 
   tab.reload()
   expect tab.has_text(css(".notebook"), "Your best here is 5 rooms.")
-  tab.click(inn_button)
+  open_dig(tab, "The Last Inn")
   expect not tab.has_text(css(".notebook"), "Your best here")
 }
 
@@ -101,10 +99,10 @@ test "the temple is planned, run and scored by its own terms, after a year at th
   set_time_limit(240s)
   tab = open_tab("/")
   run_to(tab, 200)
-  tab.click(temple_button)
+  open_dig(tab, "The Temple of Two Winds")
   expect tab.has_text(css(".goals"), "stays bare for 14 days in a row")
   expect tab.has_text(css(".goals"), "Find 4, 8 or 12 rooms")
-  expect tab.texts(css(".reed-left")) == ["80 of 80 m"]
+  expect reed_left(tab) == "80 of 80 m"
   expect tab.texts(css(".seasons small"))
     == ["Strong west wind", "Steady south-west wind", "Strong east wind", "Strong north-east wind"]
   drag(tab, 10, 45, 24, 45)
@@ -123,7 +121,7 @@ test "the temple is planned, run and scored by its own terms, after a year at th
   tab.type("Day", "0")
   (temple, depths) = (digs[2], digs[2].first_depths())
   tenths = temple.camp.cells().sum(cell => Int(depths[cell])) * 10 / 42
-  expect tab.texts(css(".camp-depth")) == ["{tenths / 10}.{tenths % 10} of 10 slabs"]
+  expect camp_depth(tab) == "{tenths / 10}.{tenths % 10} of 10 slabs"
   tab.click("Where the sand went")
   city_sand = temple.city.cells().sum(cell => Int(depths[cell]))
   expect tab.texts(css(".whereabouts dd")) == [city_sand.with_commas(), "0", "0", "0"]
@@ -132,7 +130,7 @@ test "the temple is planned, run and scored by its own terms, after a year at th
 test "a better year replaces the best, with its fences, and three stars end the hunt" {
   set_time_limit(240s)
   tab = open_tab("/")
-  tab.click(potters_button)
+  open_dig(tab, "Potters' Cross")
   tab.click("Ask the foreman")
   run_to(tab, 360)
   tab.click("Change the fences")
@@ -147,7 +145,7 @@ test "a better year replaces the best, with its fences, and three stars end the 
   tab.click("Change the fences")
   tab.click("Clear")
   tab.click("Put those fences back")
-  expect fence_list(tab) == ["22 m", "10 m"]
+  expect fence_lengths(tab) == ["22 m", "10 m"]
 }
 
 test "the best year is recorded at its end, and a worse one doesn't replace it" {
@@ -164,10 +162,10 @@ test "the best year is recorded at its end, and a worse one doesn't replace it" 
   drag(tab, 24, 30, 24, 46)
   run_to(tab, 360)
   tab.reload()
-  expect inn_stars(tab) == "1 of 3 stars" and fence_list(tab) == ["32 m"]
+  expect inn_stars(tab) == "1 of 3 stars" and fence_lengths(tab) == ["32 m"]
   expect tab.has_text(css(".notebook"), "Your best here is 4 rooms.")
   tab.click("Put those fences back")
-  expect fence_list(tab) == ["16 m"]
+  expect fence_lengths(tab) == ["16 m"]
 }
 
 test "leaving for another dig while the wind is rising calls that year off" {
@@ -175,21 +173,21 @@ test "leaving for another dig while the wind is rising calls that year off" {
   tab = open_tab("/")
   tab.click("Start the seasons")
   expect tab.is_visible("The wind is rising…")
-  tab.click(potters_button)
+  open_dig(tab, "Potters' Cross")
   wait(100ms)
-  expect tab.texts(css("h2")) == ["Potters' Cross"] and tab.is_visible("Start the seasons")
+  expect heading(tab) == "Potters' Cross" and tab.is_visible("Start the seasons")
 }
 
 test "two tabs keep each other's fences" {
   set_time_limit(120s)
   first = open_tab("/")
   second = open_tab("/")
-  second.click(potters_button)
+  open_dig(second, "Potters' Cross")
   drag(second, 10, 10, 10, 18)
   drag(first, 10, 10, 10, 15)
-  first.click(potters_button)
-  second.click(inn_button)
-  expect fence_list(first) == ["8 m"] and fence_list(second) == ["5 m"]
+  open_dig(first, "Potters' Cross")
+  open_dig(second, "The Last Inn")
+  expect fence_lengths(first) == ["8 m"] and fence_lengths(second) == ["5 m"]
 }
 
 test "two tabs on one dig keep each other's fences, and Undo takes back none of the other's" {
@@ -200,7 +198,7 @@ test "two tabs on one dig keep each other's fences, and Undo takes back none of 
   drag(second, 30, 10, 30, 15)
   first.press("ctrl+z")
   first.reload()
-  expect fence_list(first) == ["8 m", "5 m"]
+  expect fence_lengths(first) == ["8 m", "5 m"]
 }
 
 // A tab that's frozen, or kept for the Back button, isn't told what the others save.
@@ -209,12 +207,12 @@ test "a tab that missed another's fences shows them, and doesn't save over them"
   theirs = `{"digs":{"inn":{"fences":[{"from":{"x":5,"y":5},"to":{"x":5,"y":9}}]}}}`
   tab.store(:local, "expedition", theirs, is_heard: false)
   drag(tab, 30, 10, 30, 15)
-  expect fence_list(tab) == ["4 m"] and tab.is_disabled("Undo")
+  expect fence_lengths(tab) == ["4 m"] and tab.is_disabled("Undo")
   expect tab.is_visible("Another tab had changed these fences. Here they are as it left them.")
 
   drag(tab, 30, 10, 30, 15)
   tab.reload()
-  expect fence_list(tab) == ["4 m", "5 m"]
+  expect fence_lengths(tab) == ["4 m", "5 m"]
 }
 
 test "a year keeps its own fences, on the map and in the record, if another tab changes the plan" {
@@ -226,13 +224,13 @@ test "a year keeps its own fences, on the map and in the record, if another tab 
   second.click("Clear")
   drag(second, 10, 10, 10, 15)
   first.type("Day", "1")
-  expect color_of(first, "#marks", 24, 22).a == 255 and color_of(first, "#marks", 10, 12).a == 0
+  expect is_fence_drawn(first, 24, 22) and color_of(first, "#marks", 10, 12).a == 0
 
   first.click("Skip to the end")
   first.click("Change the fences")
-  expect fence_list(first) == ["5 m"]
+  expect fence_lengths(first) == ["5 m"]
   first.click("Put those fences back")
-  expect fence_list(first) == ["16 m"]
+  expect fence_lengths(first) == ["16 m"]
 }
 
 test "another tab's change drops the fence in hand, which may be one that it removed" {
@@ -241,35 +239,29 @@ test "another tab's change drops the fence in hand, which may be one that it rem
   drag(tab, 10, 10, 10, 15)
   tab.press("enter")
   tab.press("shift+down")
-  expect tab.texts(css(".reed-left")) == ["40 of 50 m"]
+  expect reed_left(tab) == "40 of 50 m"
   tab.store(:local, "expedition", "\{}")
   tab.press("shift+down")
-  expect fence_list(tab) == [] and tab.texts(css(".reed-left")) == ["50 of 50 m"]
+  expect fence_lengths(tab) == [] and reed_left(tab) == "50 of 50 m"
 }
 
 test "saved fences that the cart couldn't supply are dropped" {
-  tab = open_blank_tab()
   too_long = `{"from":{"x":0,"y":0},"to":{"x":90,"y":0}}`
   fair = `{"from":{"x":5,"y":5},"to":{"x":5,"y":9}}`
-  tab.store(
-    :local,
-    "expedition",
-    `{"last_opened":"atlantis","digs":{"inn":{"fences":[` + "{too_long},{fair}" + `]}}}`,
+  tab = open_saved(
+    `{"last_opened":"atlantis","digs":{"inn":{"fences":[` + "{too_long},{fair}" + `]}}}`
   )
-  tab.visit("/")
-  expect fence_list(tab) == ["4 m"]
+  expect fence_lengths(tab) == ["4 m"]
   drag(tab, 10, 10, 10, 15)
-  expect fence_list(tab) == ["4 m", "5 m"]
+  expect fence_lengths(tab) == ["4 m", "5 m"]
 }
 
 test "fences that were saved without seasons stand all year, and the best score stays" {
   set_time_limit(120s)
-  tab = open_blank_tab()
   fences =
     `[{"from":{"x":60,"y":0},"to":{"x":37,"y":5}},{"from":{"x":17,"y":3},"to":{"x":18,"y":24}}]`
   record = `{"fences":` + fences + `,"best_score":10,"best_fences":` + fences + `}`
-  tab.store(:local, "expedition", `{"last_opened":"inn","digs":{"inn":` + record + `}}`)
-  tab.visit("/")
+  tab = open_saved(`{"last_opened":"inn","digs":{"inn":` + record + `}}`)
   expect inn_stars(tab) == "3 of 3 stars" and not tab.is_visible("Put those fences back")
   expect tab.texts(css(".fences small")) == ["all year", "all year"]
   run_to(tab, 360)
@@ -279,11 +271,9 @@ test "fences that were saved without seasons stand all year, and the best score 
 
 test "each view draws just the fences that stand on the day shown" {
   set_time_limit(240s)
-  tab = open_blank_tab()
   early = `{"from":{"x":10,"y":5},"to":{"x":10,"y":9},"last_season":"spring"}`
   late = `{"from":{"x":80,"y":5},"to":{"x":80,"y":9},"first_season":"summer"}`
-  tab.store(:local, "expedition", `{"digs":{"inn":{"fences":[` + "{early},{late}" + `]}}}`)
-  tab.visit("/")
+  tab = open_saved(`{"digs":{"inn":{"fences":[` + "{early},{late}" + `]}}}`)
   run_to(tab, 0)
   for lens in ["Time-lapse", "Plan of the city", "Where the sand went"] {
     tab.click(lens)
@@ -299,11 +289,11 @@ test "fences can still be planted when the browser won't save them" {
   tab = open_tab("/")
   tab.set_storage_full(true)
   drag(tab, 10, 10, 10, 15)
-  expect fence_list(tab) == ["5 m"]
+  expect fence_lengths(tab) == ["5 m"]
   drag(tab, 20, 10, 20, 16)
-  tab.click(potters_button)
-  tab.click(inn_button)
-  expect fence_list(tab) == ["5 m", "6 m"]
+  open_dig(tab, "Potters' Cross")
+  open_dig(tab, "The Last Inn")
+  expect fence_lengths(tab) == ["5 m", "6 m"]
 }
 
 type Tab = first | second
@@ -357,7 +347,7 @@ test "two tabs share each dig's plan, and each can undo only what it did last" {
       }
       :travel => {
         last_opened = 1 - place
-        tab.click([inn_button, potters_button][last_opened])
+        open_dig(tab, digs[last_opened].title)
         player = Player { place: last_opened }
       }
       :reload => {
@@ -375,7 +365,7 @@ test "two tabs share each dig's plan, and each can undo only what it did last" {
     }
 
     for i, shown in tabs {
-      expect fence_list(shown) == plans[players[i].place].map(meters => "{meters} m")
+      expect fence_lengths(shown) == plans[players[i].place].map(meters => "{meters} m")
       expect shown.is_disabled("Undo") == players[i].earlier.is_empty()
     }
   }

@@ -1,30 +1,30 @@
-import test_tabs { BrowserTab, css, open_blank_tab, open_tab }
-import ./helpers { plan_season, color_of, drag, pixel_of, point_at_cell }
+import test_tabs { css, open_tab }
+import ./helpers {
+  color_of, drag, drag_and_hold, drag_finger, fence_lengths, is_fence_drawn, land_finger,
+  open_touch_screen, plan_season, point_at_cell, press_keys, reed_left, slide_finger,
+}
 
 with test_tabs
-
-fn fence_list(tab: BrowserTab) -> List<Text> { tab.texts(css(".fences .meters")) }
-fn cart(tab: BrowserTab) -> Text { tab.texts(css(".reed-left")).join("") }
 
 test "a drag plants a fence where it was drawn, and takes reed from the cart" {
   tab = open_tab("/")
   drag(tab, 10, 10, 16, 18)
-  expect fence_list(tab) == ["10 m"] and cart(tab) == "40 of 50 m"
-  expect color_of(tab, "#marks", 13, 14).a == 255 and color_of(tab, "#marks", 10, 18).a == 0
+  expect fence_lengths(tab) == ["10 m"] and reed_left(tab) == "40 of 50 m"
+  expect is_fence_drawn(tab, 13, 14) and color_of(tab, "#marks", 10, 18).a == 0
 
   drag(tab, 13, 14, 13, 34)
-  expect fence_list(tab) == ["10 m"]
-  expect color_of(tab, "#marks", 13, 34).a == 255 and color_of(tab, "#marks", 13, 14).a == 0
+  expect fence_lengths(tab) == ["10 m"]
+  expect is_fence_drawn(tab, 13, 34) and color_of(tab, "#marks", 13, 14).a == 0
 }
 
 test "a fence stops when the cart is empty, and removing it gives the reed back" {
   tab = open_tab("/")
   drag(tab, 5, 5, 90, 5)
-  expect fence_list(tab) == ["50 m"] and cart(tab) == "0 of 50 m"
+  expect fence_lengths(tab) == ["50 m"] and reed_left(tab) == "0 of 50 m"
   drag(tab, 5, 20, 15, 20)
   expect tab.is_visible("The cart is out of reed. Shorten or remove a fence first.")
   tab.click("Remove fence 1, of 50 m")
-  expect fence_list(tab) == [] and cart(tab) == "50 of 50 m"
+  expect fence_lengths(tab) == [] and reed_left(tab) == "50 of 50 m"
 }
 
 test "a click, or a fence through the camp, is refused with a reason" {
@@ -33,45 +33,35 @@ test "a click, or a fence through the camp, is refused with a reason" {
   expect tab.is_visible("Drag out a fence at least 2 m long.")
   drag(tab, 20, 48, 40, 48)
   expect tab.is_visible("A fence can't run through the camp.")
-  expect fence_list(tab) == [] and tab.is_disabled("Undo")
+  expect fence_lengths(tab) == [] and tab.is_disabled("Undo")
 }
 
 test "Escape drops the fence in hand" {
   tab = open_tab("/")
-  point_at_cell(tab, 10, 10)
-  tab.pointer_down()
-  point_at_cell(tab, 10, 30)
-  expect cart(tab) == "30 of 50 m"
+  drag_and_hold(tab, 10, 10, 10, 30)
+  expect reed_left(tab) == "30 of 50 m"
   tab.press("escape")
   point_at_cell(tab, 10, 35)
   tab.pointer_up()
-  expect fence_list(tab) == [] and cart(tab) == "50 of 50 m"
+  expect fence_lengths(tab) == [] and reed_left(tab) == "50 of 50 m"
 }
 
 test "a fence can be planted and removed by keyboard" {
   tab = open_tab("/")
   tab.focus(css(".fencing"))
-  for key in ["enter", "shift+down", "down", "down", "enter"] { tab.press(key) }
-  expect fence_list(tab) == ["7 m"]
+  press_keys(tab, "enter shift+down down down enter")
+  expect fence_lengths(tab) == ["7 m"]
   tab.press("delete")
-  expect fence_list(tab) == []
+  expect fence_lengths(tab) == []
 }
 
 test "a finger plants a fence, and picks one up from a little way off" {
-  tab = open_blank_tab()
-  tab.add_touch_screen()
-  tab.visit("/")
-  (from, to) = (pixel_of(tab, 10, 10), pixel_of(tab, 10, 22))
-  tab.finger_down(css(".map"), from.0, from.1)
-  tab.finger_move(css(".map"), to.0, to.1)
-  tab.finger_up()
-  expect fence_list(tab) == ["12 m"]
+  tab = open_touch_screen(1280, 800)
+  drag_finger(tab, 10, 10, 10, 22)
+  expect fence_lengths(tab) == ["12 m"]
 
-  (near_end, farther) = (pixel_of(tab, 13, 23), pixel_of(tab, 10, 30))
-  tab.finger_down(css(".map"), near_end.0, near_end.1)
-  tab.finger_move(css(".map"), farther.0, farther.1)
-  tab.finger_up()
-  expect fence_list(tab) == ["20 m"]
+  drag_finger(tab, 13, 23, 10, 30)
+  expect fence_lengths(tab) == ["20 m"]
 }
 
 test "Undo and Redo step through the changes, including Clear" {
@@ -80,11 +70,11 @@ test "Undo and Redo step through the changes, including Clear" {
   drag(tab, 5, 5, 9, 5)
   tab.click("Clear")
   tab.click("Undo")
-  expect fence_list(tab) == ["16 m", "4 m"]
+  expect fence_lengths(tab) == ["16 m", "4 m"]
   tab.click("Undo")
-  expect fence_list(tab) == ["16 m"]
+  expect fence_lengths(tab) == ["16 m"]
   tab.click("Redo")
-  expect fence_list(tab) == ["16 m", "4 m"]
+  expect fence_lengths(tab) == ["16 m", "4 m"]
 }
 
 test "a fence's lee is shown for the season that's picked" {
@@ -101,15 +91,12 @@ test "a fence's lee is shown for the season that's picked" {
 }
 
 test "a touch that the browser cancels plants nothing" {
-  tab = open_blank_tab()
-  tab.add_touch_screen()
-  tab.visit("/")
-  (from, to) = (pixel_of(tab, 10, 10), pixel_of(tab, 10, 22))
-  tab.finger_down(css(".map"), from.0, from.1)
-  tab.finger_move(css(".map"), to.0, to.1)
-  expect cart(tab) == "38 of 50 m" and fence_list(tab) == []
+  tab = open_touch_screen(1280, 800)
+  land_finger(tab, 10, 10)
+  slide_finger(tab, 10, 22)
+  expect reed_left(tab) == "38 of 50 m" and fence_lengths(tab) == []
   tab.cancel_touch()
-  expect cart(tab) == "50 of 50 m" and fence_list(tab) == []
+  expect reed_left(tab) == "50 of 50 m" and fence_lengths(tab) == []
 }
 
 test "each arrow moves the cursor its own way, and it stops at the map's edge" {
@@ -122,7 +109,7 @@ test "each arrow moves the cursor its own way, and it stops at the map's edge" {
     ("shift+up shift+up", "16 m east, 1 m south"),
     ("shift+up", "16 m east, 0 m south"),
   ] {
-    for key in keys.words() { tab.press(key) }
+    press_keys(tab, keys)
     expect tab.texts(css(".cursor")) == [place]
   }
 }
@@ -130,13 +117,11 @@ test "each arrow moves the cursor its own way, and it stops at the map's edge" {
 test "Undo drops the fence in hand, since it may be the one that's undone" {
   tab = open_tab("/")
   drag(tab, 10, 10, 10, 15)
-  point_at_cell(tab, 10, 15)
-  tab.pointer_down()
-  point_at_cell(tab, 10, 30)
-  expect cart(tab) == "30 of 50 m"
+  drag_and_hold(tab, 10, 15, 10, 30)
+  expect reed_left(tab) == "30 of 50 m"
   tab.press("ctrl+z")
   tab.pointer_up()
-  expect fence_list(tab) == [] and cart(tab) == "50 of 50 m"
+  expect fence_lengths(tab) == [] and reed_left(tab) == "50 of 50 m"
 }
 
 test "a right click picks nothing up" {
@@ -151,8 +136,8 @@ test "Delete removes the fence in hand, and not one that it's held over" {
   tab = open_tab("/")
   drag(tab, 10, 10, 10, 18)
   drag(tab, 20, 10, 20, 15)
-  for key in ["up", "up", "enter", "shift+left", "shift+left", "delete"] { tab.press(key) }
-  expect fence_list(tab) == ["8 m"]
+  press_keys(tab, "up up enter shift+left shift+left delete")
+  expect fence_lengths(tab) == ["8 m"]
 }
 
 test "whatever is in hand and wherever it's held, Delete removes that and no other" {
@@ -162,18 +147,16 @@ test "whatever is in hand and wherever it's held, Delete removes that and no oth
 
   // The hand takes one fence by its end, the other by its middle, or starts a new one.
   (x, y, kept) = each((10, 10, "5 m"), (20, 13, "8 m"), (40, 5, "8 m, 5 m"))
-  point_at_cell(tab, x, y)
-  tab.pointer_down()
   (over_x, over_y) = each((10, 14), (20, 12), (30, 14))
-  point_at_cell(tab, over_x, over_y)
+  drag_and_hold(tab, x, y, over_x, over_y)
   tab.press("delete")
   tab.pointer_up()
-  expect fence_list(tab).join(", ") == kept
+  expect fence_lengths(tab).join(", ") == kept
 }
 
 test "the last two meters of reed can be planted on a slant" {
   tab = open_tab("/")
   drag(tab, 5, 5, 53, 5)
   drag(tab, 10, 20, 20, 25)
-  expect fence_list(tab) == ["48 m", "2 m"]
+  expect fence_lengths(tab) == ["48 m", "2 m"]
 }

@@ -1,10 +1,8 @@
 import test_tabs { BrowserTab, css, open_tab, wait }
 import ./digs/inn { inn }
-import ./helpers { color_of, drag, run_to }
+import ./helpers { color_of, drag, fence_lengths, heading, press_keys, reed_left, run_to }
 
 with test_tabs
-
-fn heading(tab: BrowserTab) -> Text { tab.texts(css("h2")).join("") }
 
 fn slider_day(tab: BrowserTab) -> Int {
   tab.value("Day").to_int() else panic("the slider has a day")
@@ -51,7 +49,7 @@ test "the map shows the day that's chosen, and going back keeps the fences" {
 
   tab.type("Day", "170")
   tab.click("Change the fences")
-  expect tab.texts(css(".fences .meters")) == ["22 m"] and color_of(tab, "#dunes", 47, 29).a == 255
+  expect fence_lengths(tab) == ["22 m"] and color_of(tab, "#dunes", 47, 29).a == 255
 }
 
 test "fences can't be planted once the seasons have started" {
@@ -104,8 +102,8 @@ test "a fence that's still in hand when the seasons start is dropped" {
   set_time_limit(240s)
   tab = open_tab("/")
   tab.focus(css(".fencing"))
-  for key in ["enter", "shift+down"] { tab.press(key) }
-  expect tab.texts(css(".reed-left")) == ["45 of 50 m"]
+  press_keys(tab, "enter shift+down")
+  expect reed_left(tab) == "45 of 50 m"
   tab.press("s")
-  expect tab.texts(css(".reed-left")) == ["50 of 50 m"]
+  expect reed_left(tab) == "50 of 50 m"
 }

@@ -1,28 +1,11 @@
 import test_tabs { BrowserTab, TestColor, css, open_tab }
 import ../helpers {
-  plan_season, color_of, drag, fence_list, is_fence_drawn, open_phone, pixel_of, press_season,
-  rooms_found, run_to, wait_for_desert,
+  camp_depth, color_of, drag, drag_finger, fence_list, gauges, is_fence_drawn, is_in_view, open_dig,
+  open_touch_screen, plan_season, press_keys, press_season, reed_by_season, reed_left, rooms_found,
+  run_to, saved_text, season_shown, text_of, wait_for_desert, waiting_notice,
 }
 
 with test_tabs
-
-const waiting = "Working out how the sand will lie. You can change the fences once it's ready."
-
-fn text_of(tab: BrowserTab, selector: Str) -> Text { tab.texts(css(selector)).join("; ") }
-
-fn season_shown(tab: BrowserTab) -> Text { text_of(tab, ".prompt h3, .eve") }
-
-fn gauges(tab: BrowserTab) -> Text { text_of(tab, ".so-far summary, .camp-depth, .reed-left") }
-
-// This visits every season, and ends on spring.
-fn reed_by_season(tab: BrowserTab) -> List<Int?> {
-  ["Winter", "Autumn", "Summer", "Spring"]
-    .map(season => {
-      plan_season(tab, season)
-      text_of(tab, ".reed-left").cut(' ').0.to_int()
-    })
-    .reversed()
-}
 
 test "a season is planned on its eve's sand, and the year then bears it out" {
   set_time_limit(240s)
@@ -57,20 +40,20 @@ test "a season is planned on its eve's sand, and the year then bears it out" {
 
   tab.click("Change the fences")
   expect season_shown(tab) == "Planning winter; Evening of day 270"
-  tab.click(css("nav button:nth-child(2)"))
+  open_dig(tab, "Potters' Cross")
   expect season_shown(tab) == "Planning spring; Evening of day 0"
 }
 
 // Tries every way to change a plan that has a fence at (50, 5), and a change to undo and to redo.
 fn expect_no_change_allowed(tab: BrowserTab) {
-  saved = tab.stored(:local, "expedition")
+  saved = saved_text(tab)
   for button in ["Undo", "Redo", "Clear"] { expect tab.is_disabled(button) }
   expect tab.count(css(".fences button:disabled")) > 0 and tab.count(css(".fences :enabled")) == 0
   drag(tab, 50, 5, 50, 9)
   drag(tab, 50, 9, 50, 5)
   for key in ["delete", "enter", "shift+down", "enter", "ctrl+z", "ctrl+shift+z"] {
     tab.press(key)
-    expect tab.stored(:local, "expedition") == saved
+    expect saved_text(tab) == saved
   }
 }
 
@@ -82,18 +65,18 @@ test "until a season's desert is ready, the page says so, shows no other, and al
   tab.click("Undo")
   press_season(tab, "Summer")
   expect_no_change_allowed(tab)
-  expect tab.is_visible(waiting)
+  expect tab.is_visible(waiting_notice)
     and not tab.is_visible(css("#marks"))
     and gauges(tab) == "20 of 50 m"
 
   // Summer's desert is no use to a player who has gone on to autumn.
   plan_season(tab, "Autumn")
   expect season_shown(tab) == "Planning autumn; Evening of day 180"
-  expect tab.is_visible(css("#marks")) and not tab.is_visible(waiting)
+  expect tab.is_visible(css("#marks")) and not tab.is_visible(waiting_notice)
 
   // A change to the season itself needs no new desert.
   drag(tab, 10, 5, 10, 9)
-  expect not tab.is_visible(waiting) and fence_list(tab).size == 2
+  expect not tab.is_visible(waiting_notice) and fence_list(tab).size == 2
 }
 
 test "a season that begins after the camp is buried can't be planned, and keeps its fences" {
@@ -105,7 +88,7 @@ test "a season that begins after the camp is buried can't be planned, and keeps 
   drag(tab, 34, 38, 34, 58)
   plan_season(tab, "Summer")
   expect season_shown(tab) == "Planning summer; Evening of day 90"
-  expect text_of(tab, ".camp-depth") == "8.1 of 10 slabs"
+  expect camp_depth(tab) == "8.1 of 10 slabs"
   drag(tab, 80, 5, 80, 9)
   expect fence_list(tab) == ["20 m, all year", "4 m, summer and autumn"]
   tab.click("Undo")
@@ -134,7 +117,7 @@ test "a fence that's planted again is a new one, and Undo and Redo show their ch
   expect season_shown(tab) == "Planning spring; Evening of day 0"
   plan_season(tab, "Summer")
   tab.click("Remove fence 1, of 16 m")
-  expect fence_list(tab) == [] and text_of(tab, ".reed-left") == "50 of 50 m"
+  expect fence_list(tab) == [] and reed_left(tab) == "50 of 50 m"
   expect tab.is_disabled("Clear") and not tab.is_visible("Ask the foreman")
   plan_season(tab, "Spring")
   expect fence_list(tab) == ["16 m, spring only"]
@@ -198,7 +181,7 @@ test "a fence that's moved in autumn stays where it was until then, and one Undo
   for (season, column) in [("Winter", 14), ("Autumn", 14), ("Summer", 10), ("Spring", 10)] {
     plan_season(tab, season)
     expect [10, 14].filter(x => is_fence_drawn(tab, x, 5)) == [column]
-    expect text_of(tab, ".reed-left") == "30 of 50 m"
+    expect reed_left(tab) == "30 of 50 m"
   }
 
   tab.click("Undo")
@@ -213,7 +196,7 @@ test "a fence that's moved in autumn stays where it was until then, and one Undo
 test "the temple's reed can be used twice, and the best plan comes back with its seasons" {
   set_time_limit(240s)
   tab = open_tab("/")
-  tab.click(css("nav button:nth-child(3)"))
+  open_dig(tab, "The Temple of Two Winds")
   drag(tab, 16, 4, 16, 40)
   plan_season(tab, "Autumn")
   tab.click("Remove fence 1, of 36 m")
@@ -244,7 +227,7 @@ test "another tab's change to an earlier season brings a new desert, even while 
   plan_season(first, "Autumn")
   expect first.is_visible("0 of 10 rooms discovered") and color_of(first, "#dunes", 47, 29).a == 255
   drag(second, 24, 14, 24, 18)
-  expect first.is_visible(waiting)
+  expect first.is_visible(waiting_notice)
   drag(second, 24, 18, 24, 36)
   wait_for_desert(first)
   expect season_shown(first) == "Planning autumn; Evening of day 180"
@@ -259,25 +242,22 @@ test "a season is chosen and planned by keyboard" {
   set_time_limit(120s)
   tab = open_tab("/")
   tab.focus(css(".fencing"))
-  for key in "enter shift+down enter tab tab enter".words() { tab.press(key) }
+  press_keys(tab, "enter shift+down enter tab tab enter")
   wait_for_desert(tab)
-  for key in "shift+tab shift+tab enter down enter".words() { tab.press(key) }
+  press_keys(tab, "shift+tab shift+tab enter down enter")
   expect fence_list(tab) == ["6 m, summer to winter"]
   tab.press("delete")
   expect fence_list(tab) == []
-  for key in ["tab", "enter"] { tab.press(key) }
+  press_keys(tab, "tab enter")
   expect fence_list(tab) == ["5 m, spring only"]
 }
 
 test "a season is chosen and planned by touch, on a phone" {
   set_time_limit(120s)
-  tab = open_phone(360, 740)
+  tab = open_touch_screen(360, 740)
   tab.tap("Summer: Strong west wind")
   wait_for_desert(tab)
-  (from, to) = (pixel_of(tab, 10, 10), pixel_of(tab, 10, 22))
-  tab.finger_down(css(".map"), from.0, from.1)
-  tab.finger_move(css(".map"), to.0, to.1)
-  tab.finger_up()
+  drag_finger(tab, 10, 10, 10, 22)
   expect fence_list(tab) == ["12 m, summer to winter"]
     and not tab.overflows_horizontally(css("html"))
 }
@@ -314,17 +294,17 @@ test "keeping a fence up leaves the season's map as it is, and changes the later
   tab = open_tab("/")
   plant_and_remove(tab, 24, 14, 36, "Spring", "Autumn")
   plan_season(tab, "Winter")
-  expect text_of(tab, ".camp-depth") == "6.7 of 10 slabs"
+  expect camp_depth(tab) == "6.7 of 10 slabs"
   run_to(tab, 360)
   expect tab.is_visible("The camp is buried") and tab.is_visible("Day 314")
 
   tab.click("Change the fences")
   plan_season(tab, "Summer")
   before = map_colors(tab)
-  always(() => not tab.is_visible(waiting), () => tab.click("Keep up fence 1, of 22 m"))
+  always(() => not tab.is_visible(waiting_notice), () => tab.click("Keep up fence 1, of 22 m"))
   expect season_shown(tab) == "Planning summer; Evening of day 90" and map_colors(tab) == before
   plan_season(tab, "Winter")
-  expect text_of(tab, ".camp-depth") == "6.8 of 10 slabs"
+  expect camp_depth(tab) == "6.8 of 10 slabs"
   run_to(tab, 360)
   expect tab.is_visible("The camp is buried") and tab.is_visible("Day 326")
 }
@@ -338,18 +318,18 @@ test "a fence is kept up by keyboard, and keeps its first season" {
   tab = open_tab("/")
   plant_and_remove(tab, 24, 14, 30, "Summer", "Autumn")
   plan_season(tab, "Winter")
-  expect text_of(tab, ".camp-depth") == "2.1 of 10 slabs"
+  expect camp_depth(tab) == "2.1 of 10 slabs"
   plan_season(tab, "Summer")
 
   // Tab passes autumn, winter and the rooms found so far.
-  for key in "tab tab tab tab".words() { tab.press(key) }
+  press_keys(tab, "tab tab tab tab")
   expect tab.is_focused("Keep up fence 1, of 16 m")
   tab.press("enter")
   expect fence_list(tab) == ["16 m, summer to winter"] and tab.is_focused(css(".fences"))
   plan_season(tab, "Spring")
   expect fence_list(tab) == []
   plan_season(tab, "Winter")
-  expect text_of(tab, ".camp-depth") == "3.2 of 10 slabs"
+  expect camp_depth(tab) == "3.2 of 10 slabs"
   run_to(tab, 360)
   expect rooms_found(tab) == ["5 found on day 336", "8 found on day 306"]
 }
@@ -398,7 +378,7 @@ test "no fence can be kept up while the desert is on its way, or after the camp 
   plan_season(tab, "Spring")
   drag(tab, 34, 38, 34, 58)
   press_season(tab, "Autumn")
-  expect tab.is_disabled("Keep up fence 1, of 30 m") and tab.is_visible(waiting)
+  expect tab.is_disabled("Keep up fence 1, of 30 m") and tab.is_visible(waiting_notice)
   wait_for_desert(tab)
   expect season_shown(tab) == "Planning autumn; Evening of day 128"
   expect fence_list(tab) == ["30 m, autumn only", "20 m, all year"]
@@ -412,12 +392,12 @@ test "a fence that a later season hasn't the reed for stays as it is, and the pa
   drag(tab, 40, 5, 70, 5)
   plant_and_remove(tab, 10, 5, 26, "Spring", "Summer")
   plan_season(tab, "Spring")
-  saved = tab.stored(:local, "expedition")
+  saved = saved_text(tab)
   tab.press_in("Keep up fence 1, of 21 m", "enter")
   expect tab.is_visible(
     "That fence needs 21 m of reed, and winter has only 20 m left. Shorten or remove a fence there first."
   )
-  expect fence_list(tab) == ["21 m, spring only"] and tab.stored(:local, "expedition") == saved
+  expect fence_list(tab) == ["21 m, spring only"] and saved_text(tab) == saved
   expect tab.is_focused("Keep up fence 1, of 21 m")
 
   // It wasn't a step, so Undo takes back the removal.
@@ -448,17 +428,14 @@ fn are_stacked(tab: BrowserTab, selectors: [Str]) -> Bool {
 
 test "on a phone, the map, the gauges and a fence's row are in view together, and a tap keeps it up" {
   set_time_limit(120s)
-  tab = open_phone(390, 800)
+  tab = open_touch_screen(390, 800)
   plant_and_remove(tab, 24, 14, 36, "Spring", "Winter")
   plan_season(tab, "Autumn")
   expect tab.bounding_box(css(".masthead")).y == 0.0
   boxes = tab.bounding_boxes(css(".map, .gauge, .fences li"))
   expect boxes.size == 4
   for box in boxes {
-    expect box.x >= 0.0
-      and box.x + box.width <= 390.0
-      and box.y >= 0.0
-      and box.y + box.height <= 800.0
+    expect is_in_view(box, 390, 800)
     expect not box.overlaps(tab.bounding_box("Start the seasons"))
   }
 

@@ -1,6 +1,6 @@
 import test_tabs { BrowserTab, css, open_tab }
 import ../digs/inn { inn }
-import ../helpers { drag, run_to }
+import ../helpers { camp_depth, drag, run_to }
 
 with test_tabs
 
@@ -38,10 +38,10 @@ test "the camp's gauge fills on the day when it's buried, and that earns no star
   run_to(tab, 0)
   depths = inn.first_depths()
   tenths = inn.camp.cells().sum(cell => Int(depths[cell])) * 10 / 42
-  expect tab.texts(css(".camp-depth")) == ["{(F64(tenths) / 10.0).to_fixed(1)} of 10 slabs"]
+  expect camp_depth(tab) == "{(F64(tenths) / 10.0).to_fixed(1)} of 10 slabs"
   tab.type("Day", "281")
   expect tab.texts(css(".alarming .camp-depth"))[0].starts_with("9.")
   tab.click("Skip to the end")
-  expect tab.texts(css(".camp-depth")) == ["10.1 of 10 slabs"]
+  expect camp_depth(tab) == "10.1 of 10 slabs"
   expect tab.is_visible("The camp is buried") and tab.count(css(".verdict .stars")) == 0
 }

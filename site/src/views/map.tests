@@ -1,5 +1,5 @@
 import test_tabs { BoundingBox, BrowserTab, becomes_true, css }
-import ../helpers { drag, fence_list, is_in_view, open_phone, rooms_found, run_to, swipe }
+import ../helpers { drag, fence_list, is_in_view, open_touch_screen, rooms_found, run_to, swipe }
 
 with test_tabs
 
@@ -21,7 +21,7 @@ fn swipe_to(tab: BrowserTab, target: Str, width: Int, height: Int) {
 test "on a phone that's turned sideways, the map fits, and swipes beside it reach every control" {
   set_time_limit(240s)
   (width, height) = each((800, 390), (667, 375), (844, 340))
-  tab = open_phone(width, height)
+  tab = open_touch_screen(width, height)
   swipe_to(tab, css(".map"), width, height)
   drag(tab, 24, 14, 24, 30)
   for _ in 0..6 { swipe(tab, (22.0, 300.0), (22.0, 40.0)) }
@@ -38,7 +38,7 @@ test "on a phone that's turned sideways, the map fits, and swipes beside it reac
 }
 
 test "where there's the height for it, the map is as wide as the seasons under it" {
-  tab = open_phone(390, 800)
+  tab = open_touch_screen(390, 800)
   for (width, height, map_width) in [
     (390, 800, 371.0), (768, 1024, 749.0), (1366, 650, 720.0), (1280, 800, 904.0),
   ] {
@@ -56,7 +56,7 @@ fn least_room(map: BoundingBox, width: Int, height: Int) -> F64 {
 
 test "on any screen, the whole map fits in its true shape, and leaves room to swipe" {
   set_time_limit(240s)
-  tab = open_phone(390, 800)
+  tab = open_touch_screen(390, 800)
   if each(false, true) { run_to(tab, 1) }
   for width in [320, 480, 568, 667, 740, 844, 896, 897, 1024, 1366, 1920] {
     for height in [240, 320, 375, 430, 500, 600, 800] {

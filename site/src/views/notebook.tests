@@ -1,5 +1,5 @@
 import test_tabs { BrowserTab, css, open_tab, wait }
-import ../helpers { drag, fence_list, is_in_view, plan_season, run_to }
+import ../helpers { drag, fence_list, is_in_view, plan_season, reed_left, run_to, saved_text }
 
 with test_tabs
 
@@ -12,7 +12,7 @@ test "a double click on Remove takes down one fence, as one step of Undo" {
   plant_three(tab)
   tab.double_click("Remove fence 1, of 10 m")
   expect fence_list(tab) == ["12 m, all year", "14 m, all year"]
-  expect tab.texts(css(".reed-left")) == ["24 of 50 m"]
+  expect reed_left(tab) == "24 of 50 m"
   tab.click("Undo")
   expect fence_list(tab) == ["10 m, all year", "12 m, all year", "14 m, all year"]
 }
@@ -33,15 +33,15 @@ test "a later click removes the next fence, and so does each press of Enter" {
 
 // Presses the button once and then twice, and leaves the plan as it was.
 fn expect_double_click_to_count_once(tab: BrowserTab, button: Str) {
-  before = tab.stored(:local, "expedition")
+  before = saved_text(tab)
   tab.click(button)
-  once = tab.stored(:local, "expedition")
+  once = saved_text(tab)
   tab.press("ctrl+z")
   tab.double_click(button)
-  expect once != before and tab.stored(:local, "expedition") == once
+  expect once != before and saved_text(tab) == once
   expect tab.is_visible("Start the seasons")
   tab.press("ctrl+z")
-  expect tab.stored(:local, "expedition") == before
+  expect saved_text(tab) == before
 }
 
 test "a double click on any button that changes the list does just what one click does" {
