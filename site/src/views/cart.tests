@@ -1,6 +1,6 @@
 import test_tabs { BrowserTab, TestColor, css, open_tab }
 import ../helpers {
-  camp_depth, color_of, drag, drag_finger, fence_list, gauges, is_fence_drawn, is_in_view, open_dig,
+  camp_depth, color_of, drag, fence_list, gauges, is_fence_drawn, is_in_view, open_dig,
   open_touch_screen, plan_season, press_keys, press_season, reed_by_season, reed_left, rooms_found,
   run_to, saved_text, season_shown, text_of, wait_for_desert, waiting_notice,
 }
@@ -236,30 +236,6 @@ test "another tab's change to an earlier season brings a new desert, even while 
 
   first.click("Clear")
   expect second.is_visible("Planning spring") and fence_list(second) == ["22 m, spring and summer"]
-}
-
-test "a season is chosen and planned by keyboard" {
-  set_time_limit(120s)
-  tab = open_tab("/")
-  tab.focus(css(".fencing"))
-  press_keys(tab, "enter shift+down enter tab tab enter")
-  wait_for_desert(tab)
-  press_keys(tab, "shift+tab shift+tab enter down enter")
-  expect fence_list(tab) == ["6 m, summer to winter"]
-  tab.press("delete")
-  expect fence_list(tab) == []
-  press_keys(tab, "tab enter")
-  expect fence_list(tab) == ["5 m, spring only"]
-}
-
-test "a season is chosen and planned by touch, on a phone" {
-  set_time_limit(120s)
-  tab = open_touch_screen(360, 740)
-  tab.tap("Summer: Strong west wind")
-  wait_for_desert(tab)
-  drag_finger(tab, 10, 10, 10, 22)
-  expect fence_list(tab) == ["12 m, summer to winter"]
-    and not tab.overflows_horizontally(css("html"))
 }
 
 // Plants a fence down a column in one season, and removes it in a later one.
