@@ -1,5 +1,5 @@
 import test_tabs { css, open_tab }
-import ./helpers { color_of, heading, run_to }
+import ./helpers { color_of, heading }
 
 with test_tabs
 
@@ -19,18 +19,6 @@ test "the page opens on a city that's all under sand" {
   // The well house has a turquoise floor.
   floor = color_of(tab, "#ground", 47, 29)
   expect floor.b > 2 * floor.r and color_of(tab, "#dunes", 47, 29).a == 255
-}
-
-test "planning and every view of the year fit a phone" {
-  set_time_limit(120s)
-  tab = open_tab("/")
-  tab.resize(360, 740)
-  expect not tab.overflows_horizontally(css("html"))
-  run_to(tab, 360)
-  for lens in ["Plan of the city", "Where the sand went", "Time-lapse"] {
-    tab.click(lens)
-    expect not tab.overflows_horizontally(css("html"))
-  }
 }
 
 test "random clicks and keys break nothing" {

@@ -74,6 +74,14 @@ pub fn drag(tab: BrowserTab, x1: Int, y1: Int, x2: Int, y2: Int) {
   tab.pointer_up()
 }
 
+// Plants a fence down a column in one season, and removes it in a later one.
+pub fn plant_and_remove(tab: BrowserTab, x: Int, y1: Int, y2: Int, planted: Str, removed: Str) {
+  plan_season(tab, planted)
+  drag(tab, x, y1, x, y2)
+  plan_season(tab, removed)
+  tab.click("Remove fence 1, of {y2 - y1} m")
+}
+
 pub fn land_finger(tab: BrowserTab, x: Int, y: Int, finger: Int = 1) {
   (left, top) = pixel_of(tab, x, y)
   tab.finger_down(css(".map"), left, top, finger: finger)

@@ -1,5 +1,9 @@
-import test_tabs { BoundingBox, BrowserTab, becomes_true, css }
-import ../helpers { drag, fence_list, is_in_view, open_touch_screen, rooms_found, run_to, swipe }
+// How the page fits a phone, and screens of other sizes.
+import test_tabs { BoundingBox, BrowserTab, becomes_true, css, open_tab }
+import ./helpers {
+  drag, fence_list, is_in_view, open_touch_screen, plan_season, plant_and_remove, rooms_found,
+  run_to, swipe,
+}
 
 with test_tabs
 
@@ -67,4 +71,55 @@ test "on any screen, the whole map fits in its true shape, and leaves room to sw
       expect least_room(map, width, height) >= 44.0
     }
   }
+}
+
+test "planning and every view of the year fit a phone" {
+  set_time_limit(120s)
+  tab = open_tab("/")
+  tab.resize(360, 740)
+  expect not tab.overflows_horizontally(css("html"))
+  run_to(tab, 360)
+  for lens in ["Plan of the city", "Where the sand went", "Time-lapse"] {
+    tab.click(lens)
+    expect not tab.overflows_horizontally(css("html"))
+  }
+}
+
+// Whether these come one under another, in this order.
+fn are_stacked(tab: BrowserTab, selectors: [Str]) -> Bool {
+  tops = selectors.flat_map(selector => tab.bounding_boxes(css(selector))).map(box => box.y)
+  List.filled_by(tops.size - 1, i => tops[i] < tops[i + 1]).all(is_above => is_above)
+}
+
+test "on a phone, the map, the gauges and a fence's row are in view together, and a tap keeps it up" {
+  set_time_limit(120s)
+  tab = open_touch_screen(390, 800)
+  plant_and_remove(tab, 24, 14, 36, "Spring", "Winter")
+  plan_season(tab, "Autumn")
+  expect tab.bounding_box(css(".masthead")).y == 0.0
+  boxes = tab.bounding_boxes(css(".map, .gauge, .fences li"))
+  expect boxes.size == 4
+  for box in boxes {
+    expect is_in_view(box, 390, 800)
+    expect not box.overlaps(tab.bounding_box("Start the seasons"))
+  }
+
+  tab.tap("Keep up fence 1, of 22 m")
+  expect fence_list(tab) == ["22 m, all year"]
+}
+
+test "the gauges and the fences come before the story only on a phone, and only while planning" {
+  set_time_limit(120s)
+  tab = open_tab("/")
+  drag(tab, 24, 14, 24, 36)
+  plan_season(tab, "Summer")
+  expect are_stacked(tab, ["h2", ".goals", ".so-far", ".gauge", ".fences"])
+  tab.resize(390, 800)
+  expect are_stacked(tab, [".seasons", ".gauge", ".fences", ".so-far", "h2", ".goals"])
+
+  // Tab follows the order that's shown.
+  tab.press_in("Winter: Steady north-west wind", "tab")
+  expect tab.is_focused("Remove fence 1, of 22 m")
+  run_to(tab, 1)
+  expect are_stacked(tab, [".seasons", "h2", ".gauge"])
 }
