@@ -21,7 +21,7 @@ pub fn open_saved(text: Str) -> BrowserTab {
 
 // Pressing its controls
 
-pub fn open_dig(tab: BrowserTab, title: Str) { tab.click(css("nav button", showing: title)) }
+pub fn choose_dig(tab: BrowserTab, title: Str) { tab.click(css("nav button", showing: title)) }
 
 // Presses a season's button, such as "Autumn", and doesn't wait for its desert.
 pub fn press_season(tab: BrowserTab, title: Str) {
@@ -147,6 +147,15 @@ pub fn rooms_found(tab: BrowserTab) -> List<Text> {
   days = tab.texts(css(".rooms .discovered small"))
   numbers = tab.texts(css(".rooms .discovered .number"))
   List.filled_by(days.size, i => "{numbers[i]} {days[i]}")
+}
+
+// Selects the stars on a dig's button, by its place in the row of digs.
+fn stars_of(place: Int) -> Text { "nav button:nth-child({place}) .stars" }
+
+pub fn inn_stars(tab: BrowserTab) -> Text? { tab.attribute(css(stars_of(1)), "aria-label") }
+
+pub fn stars_by_dig(tab: BrowserTab) -> List<Int> {
+  [1, 2, 3].map(place => tab.count(css("{stars_of(place)} .earned")))
 }
 
 pub fn messages(tab: BrowserTab) -> List<Text> { tab.texts(css("[data-kind]")) }

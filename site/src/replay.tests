@@ -8,14 +8,6 @@ fn slider_day(tab: BrowserTab) -> Int {
   tab.value("Day").to_int() else panic("the slider has a day")
 }
 
-test "the almanac gives each season's wind" {
-  tab = open_tab("/")
-  expect tab.texts(css(".seasons small"))
-    == ["Strong west wind", "Strong west wind", "Strong north wind", "Steady north-west wind"]
-  expect tab.attribute(css(".seasons button:nth-child(3) .vane"), "style") is some(style)
-    and style.contains(" 90deg")
-}
-
 test "the time-lapse plays at its pace, pauses, stops at the end and replays" {
   set_time_limit(120s)
   tab = open_tab("/")

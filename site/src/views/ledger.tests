@@ -2,7 +2,7 @@ import test_tabs { BrowserTab, css, open_tab }
 import ../digs/inn { inn }
 import ../digs/temple { temple }
 import ../grid { Spot, cell_count }
-import ../helpers { color_of, open_dig, run_to }
+import ../helpers { choose_dig, color_of, run_to }
 import ../year { Year }
 
 with test_tabs
@@ -46,7 +46,7 @@ test "the ledger balances, and the dots are where the city's sand is" {
 test "the city's sand is counted and colored by where it lies, even in the camp" {
   set_time_limit(240s)
   tab = open_tab("/")
-  open_dig(tab, "The Temple of Two Winds")
+  choose_dig(tab, "The Temple of Two Winds")
   tab.click("Ask the foreman")
   run_to(tab, 360)
   tab.click("Where the sand went")
