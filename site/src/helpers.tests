@@ -74,6 +74,11 @@ pub fn drag(tab: BrowserTab, x1: Int, y1: Int, x2: Int, y2: Int) {
   tab.pointer_up()
 }
 
+// They are 10, 12 and 14 m long.
+pub fn plant_three(tab: BrowserTab) {
+  for (x, y) in [(10, 15), (30, 17), (50, 19)] { drag(tab, x, 5, x, y) }
+}
+
 // Plants a fence down a column in one season, and removes it in a later one.
 pub fn plant_and_remove(tab: BrowserTab, x: Int, y1: Int, y2: Int, planted: Str, removed: Str) {
   plan_season(tab, planted)

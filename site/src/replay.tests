@@ -1,6 +1,9 @@
 import test_tabs { BrowserTab, css, open_tab, wait }
 import ./digs/inn { inn }
-import ./helpers { color_of, drag, fence_lengths, heading, press_keys, reed_left, run_to }
+import ./helpers {
+  color_of, drag, fence_lengths, heading, is_fence_drawn, plan_season, press_keys, reed_left,
+  run_to, season_shown, text_of,
+}
 
 with test_tabs
 
@@ -98,4 +101,22 @@ test "a fence that's still in hand when the seasons start is dropped" {
   expect reed_left(tab) == "45 of 50 m"
   tab.press("s")
   expect reed_left(tab) == "50 of 50 m"
+}
+
+test "while the wind is rising, the season stays on show, without its shelter or its labels" {
+  set_time_limit(240s)
+  tab = open_tab("/")
+  drag(tab, 24, 14, 24, 30)
+  plan_season(tab, "Autumn")
+  expect count_dots(tab) > 0 and text_of(tab, ".fence-length") == "16 m"
+  tab.click("Start the seasons")
+  expect tab.is_visible("The wind is rising…")
+  expect season_shown(tab) == "Planning autumn; Evening of day 180"
+  expect tab.is_visible("3 of 10 rooms discovered") and is_fence_drawn(tab, 24, 14)
+  expect count_dots(tab) == 0 and text_of(tab, ".fence-length") == ""
+}
+
+// Counts the shelter's dots just south of the fence's end, where nothing else is drawn.
+fn count_dots(tab: BrowserTab) -> Int {
+  [33, 34, 35, 36].count(y => color_of(tab, "#marks", 24, y).a > 0)
 }

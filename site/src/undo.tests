@@ -1,8 +1,8 @@
 // Undo and Redo. What another tab does to them is in tabs.tests.
 import test_tabs { open_tab }
 import ./helpers {
-  color_of, drag, drag_and_hold, fence_lengths, fence_list, is_fence_drawn, plan_season, reed_left,
-  run_to, season_shown, text_of,
+  choose_dig, color_of, drag, drag_and_hold, fence_lengths, fence_list, is_fence_drawn, plan_season,
+  plant_three, reed_left, run_to, season_shown, text_of,
 }
 
 with test_tabs
@@ -69,4 +69,16 @@ test "a fence that's planted again is a new one, and Undo and Redo show their ch
     tab.click(button)
     expect tab.is_visible("Planning {season}") and fence_list(tab).join("") == fences
   }
+}
+
+// Only the panel beside the map ignores a second click.
+test "a double click on Undo takes back two steps, and opening another dig empties Undo" {
+  set_time_limit(120s)
+  tab = open_tab("/")
+  plant_three(tab)
+  tab.double_click("Undo")
+  expect fence_lengths(tab) == ["10 m"] and tab.is_enabled("Undo") and tab.is_enabled("Redo")
+  choose_dig(tab, "Potters' Cross")
+  choose_dig(tab, "The Last Inn")
+  expect fence_lengths(tab) == ["10 m"] and tab.is_disabled("Undo") and tab.is_disabled("Redo")
 }

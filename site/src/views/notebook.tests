@@ -1,11 +1,9 @@
 import test_tabs { BrowserTab, css, open_tab, wait }
-import ../helpers { drag, fence_list, is_in_view, plan_season, reed_left, run_to, saved_text }
+import ../helpers {
+  drag, fence_list, is_in_view, plan_season, plant_three, reed_left, run_to, saved_text,
+}
 
 with test_tabs
-
-fn plant_three(tab: BrowserTab) {
-  for (x, y) in [(10, 15), (30, 17), (50, 19)] { drag(tab, x, 5, x, y) }
-}
 
 test "a double click on Remove takes down one fence, as one step of Undo" {
   tab = open_tab("/")

@@ -1,7 +1,7 @@
 import test_tabs { css, open_tab }
 import ../../helpers {
-  drag, drag_and_hold, fence_lengths, fence_list, point_at_cell, press_keys, reed_left,
-  wait_for_desert,
+  drag, drag_and_hold, fence_lengths, fence_list, messages, point_at_cell, press_keys, reed_left,
+  text_of, wait_for_desert,
 }
 
 with test_tabs
@@ -74,4 +74,18 @@ test "whatever is in hand and wherever it's held, Delete removes that and no oth
   tab.press("delete")
   tab.pointer_up()
   expect fence_lengths(tab).join(", ") == kept
+}
+
+test "Space and Backspace do as Enter and Delete do, and Tab lets go of the fence in hand" {
+  tab = open_tab("/")
+  tab.focus(css(".fencing"))
+  press_keys(tab, "space shift+down space")
+  expect fence_list(tab) == ["5 m, all year"]
+  press_keys(tab, "space shift+down")
+  expect reed_left(tab) == "40 of 50 m"
+  tab.press("tab")
+  expect text_of(tab, ".fence-length") == "5 m" and fence_list(tab) == ["5 m, all year"]
+  expect reed_left(tab) == "45 of 50 m" and messages(tab) == []
+  press_keys(tab, "shift+tab shift+up backspace")
+  expect fence_list(tab) == []
 }

@@ -1,5 +1,8 @@
-import test_tabs { css, open_tab }
-import ../../helpers { color_of, drag, fence_lengths, is_fence_drawn, reed_left }
+import test_tabs { TestColor, css, open_tab }
+import ../../helpers {
+  color_of, drag, drag_and_hold, fence_lengths, fence_list, is_fence_drawn, messages, point_at_cell,
+  reed_left,
+}
 
 with test_tabs
 
@@ -29,4 +32,15 @@ test "a right click picks nothing up" {
   expect not tab.is_visible("Drag out a fence at least 2 m long.")
   tab.click(css(".fencing"))
   expect tab.is_visible("Drag out a fence at least 2 m long.")
+}
+
+test "the fence in hand is red while it crosses the camp, and can be drawn back" {
+  tab = open_tab("/")
+  drag_and_hold(tab, 20, 48, 40, 48)
+  expect color_of(tab, "#marks", 22, 48) == TestColor { r: 0xc2, g: 0x2f, b: 0x22, a: 255 }
+  expect reed_left(tab) == "30 of 50 m"
+  point_at_cell(tab, 26, 48)
+  expect color_of(tab, "#marks", 22, 48) == TestColor { r: 0x3d, g: 0x2a, b: 0x14, a: 255 }
+  tab.pointer_up()
+  expect fence_list(tab) == ["6 m, all year"] and messages(tab) == []
 }
