@@ -131,7 +131,7 @@ Three more rules are proved only as separate steps. That a drag on the map follo
 - That Tab and Shift+Tab show each of the panel's controls clear of "Start the seasons", on six screens, and that Undo and Redo never push the focus behind it.
 - That saves keep their seasons, and that those from before seasons still open.
 - That tabs keep in step. Two play at once against a model.
-- That a season's desert and a year get through a real worker, and that the page says so and can try again if the worker won't load. test/built_site.py plays the temple on the built site.
+- That a season's desert and a year get through a real worker, and that the page says so and can try again if the worker won't load. test/worker.py plays the temple on the built site.
 
 On a phone, the panel is reordered by its styles. A browser without `reading-flow` still reads the story first, and tabs to the rooms before the fences.
 

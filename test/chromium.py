@@ -72,6 +72,15 @@ class Tab:
         self.evaluate(f"{button}.click()")
         self.settle()
 
+    def pause_on(self, day):
+        """Waits for the year, and moves its slider to this day."""
+        self.wait_for("[aria-label=Day]")
+        self.evaluate(f"""(slider => {{
+            slider.value = {day};
+            slider.dispatchEvent(new Event("input", {{ bubbles: true }}));
+        }})(document.querySelector("[aria-label=Day]"))""")
+        self.settle()
+
     def touch(self, change, fingers, **details):
         points = [{"id": finger, "x": x, "y": y} for finger, (x, y) in fingers.items()]
         self.send("Input.dispatchTouchEvent", type=change, touchPoints=points, **details)
@@ -113,6 +122,8 @@ def expect_soon(what, condition):
 
 
 class Handler(http.server.SimpleHTTPRequestHandler):
+    """Serves the built site."""
+
     def log_message(self, *_):
         pass
 
@@ -125,15 +136,15 @@ def messages_from(pipe):
 
 
 @contextlib.contextmanager
-def open_tab(width, height, is_phone=False):
+def open_tab(width, height, is_phone=False, handler=Handler):
     """Opens the site in a browser of its own, which has nothing saved."""
     chromium = os.environ.get("CHROME_PATH") or shutil.which("chromium")
     if not chromium:
         pathlib.Path(os.environ["SKIP_FILE"]).write_text("Chromium wasn't found")
         sys.exit(0)
 
-    handler = functools.partial(Handler, directory=os.environ["SITE"])
-    server = http.server.ThreadingHTTPServer(("127.0.0.1", 0), handler)
+    serve_site = functools.partial(handler, directory=os.environ["SITE"])
+    server = http.server.ThreadingHTTPServer(("127.0.0.1", 0), serve_site)
     threading.Thread(target=server.serve_forever, daemon=True).start()
     with tempfile.TemporaryDirectory(ignore_cleanup_errors=True) as profile:
         flags = ["--headless", "--remote-debugging-pipe", f"--user-data-dir={profile}"]

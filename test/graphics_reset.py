@@ -10,15 +10,6 @@ def plant(tab):
     tab.press("Ask the foreman")
 
 
-def pause_on(tab, day):
-    tab.wait_for("[aria-label=Day]")
-    tab.evaluate(f"""(slider => {{
-        slider.value = {day};
-        slider.dispatchEvent(new Event("input", {{ bubbles: true }}));
-    }})(document.querySelector("[aria-label=Day]"))""")
-    tab.settle()
-
-
 def picture_of_map(tab):
     x, y, width, height = tab.box(".map")
     clip = {"x": x, "y": y, "width": width, "height": height, "scale": 1}
@@ -43,7 +34,7 @@ def expect_map_to_come_back(tab, what, leave=lambda: None, go_back=lambda: None)
 
 
 def play_from(tab, day):
-    pause_on(tab, day)
+    tab.pause_on(day)
     tab.press("Play")
 
 
@@ -53,12 +44,12 @@ for place, lens in enumerate(LENSES):
     with open_tab(1280, 800) as tab:
         plant(tab)
         tab.press("Start the seasons")
-        pause_on(tab, 187)
+        tab.pause_on(187)
         tab.press(lens)
         expect_map_to_come_back(tab, f"day 187 in {lens}")
         expect_map_to_come_back(tab, f"day 187 in {lens}, after a second reset,")
         expect_map_to_come_back(tab, lens, lambda: tab.press(LENSES[place - 1]), lambda: tab.press(lens))
-        pause_on(tab, 360)
+        tab.pause_on(360)
         expect_map_to_come_back(tab, f"the year's end in {lens}", lambda: play_from(tab, 335))
 
 with open_tab(1280, 800) as tab:

@@ -1,4 +1,4 @@
-import test_tabs { BrowserTab, css, open_tab }
+import test_tabs { BrowserTab, TestColor, css, open_tab }
 import ../digs/inn { inn }
 import ../digs/temple { temple }
 import ../grid { Spot, cell_count }
@@ -6,6 +6,10 @@ import ../helpers { choose_dig, color_of, run_to }
 import ../year { Year }
 
 with test_tabs
+
+const city_dot = TestColor { r: 0xc9, g: 0x8a, b: 0x1b, a: 255 }
+const camp_dot = TestColor { r: 0xd6, g: 0x40, b: 0x2b, a: 255 }
+const desert_dot = TestColor { r: 0x2a, g: 0x64, b: 0xb8, a: 255 }
 
 fn figures(tab: BrowserTab, list: Str) -> List<Int> {
   tab.texts(css("{list} dd"))
@@ -38,7 +42,7 @@ test "the ledger balances, and the dots are where the city's sand is" {
     == [on_city, in_camp, on_map - on_city - in_camp, city_sand - on_map]
 
   heap = Spot.of_cell(traced.find_last_where(slabs => slabs >= 2) else panic("some has gathered"))
-  expect color_of(tab, "#sand-map", heap.x, heap.y).b == 0xb8
+  expect color_of(tab, "#sand-map", heap.x, heap.y) == desert_dot
   expect color_of(tab, "#sand-map", 5, 5).a == 0
 }
 
@@ -58,9 +62,9 @@ test "the city's sand is counted and colored by where it lies, even in the camp"
   expect figures(tab, ".whereabouts")
     == [on_city, in_camp, on_map - on_city - in_camp, sand.at_start - on_map]
 
-  for (area, red) in [(temple.city, 0xc9), (temple.camp, 0xd6)] {
+  for (area, dot) in [(temple.city, city_dot), (temple.camp, camp_dot)] {
     cell = area.cells().max_by(cell => sand.depths[cell]) else panic("it has cells")
     spot = Spot.of_cell(cell)
-    expect color_of(tab, "#sand-map", spot.x, spot.y).r == red
+    expect color_of(tab, "#sand-map", spot.x, spot.y) == dot
   }
 }
