@@ -125,7 +125,7 @@ Three more rules are proved only as separate steps. That a drag on the map follo
 - That "Keep up" is offered for the right fences, acts on its own row's, is one step of Undo and leaves the focus in the list.
 - That a phone of 390 by 800 shows the map, the gauges and a fence's row together, and that the plan's streets have a contrast of 3 with open ground and with walls. The scale's backing on the sand map is read back, but that it's readable was only judged by eye.
 - That the map fits and leaves room to swipe, on screens from 320 by 240 to 1920 by 800, and that three phones turned sideways can get to the controls.
-- That a pinch zooms, and that only one finger's drag on the map changes the plan. test/touch.py and test/gestures.py try that on the built site, with Chromium's emulated touch and not a real phone's.
+- That a pinch zooms, and that only one finger's drag on the map changes the plan. test/pinch_zoom.py and test/stray_touches.py try that on the built site, with Chromium's emulated touch and not a real phone's.
 - That every view of the map comes back, pixel for pixel, when test/graphics_reset.py restarts Chromium's graphics process.
 - That a double click on a button that changes the list of fences counts once, and so does a double tap on Remove.
 - That Tab and Shift+Tab show each of the panel's controls clear of "Start the seasons", on six screens, and that Undo and Redo never push the focus behind it.

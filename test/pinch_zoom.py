@@ -1,7 +1,6 @@
 #!/usr/bin/env python3
-"""Pinches and double taps the built site on a phone. A page test has no lasting zoom, and no double tap."""
+"""Pinches the map on a phone, and plants a fence while zoomed in. A page test has no lasting zoom."""
 import json
-import time
 
 from chromium import expect, open_tab
 
@@ -16,15 +15,6 @@ def pinch(tab, gap_before, gap_after):
     tab.land(2, (x + gap_before / 2, y))
     tab.slide({1: (x - gap_after / 2, y), 2: (x + gap_after / 2, y)})
     tab.lift(1, 2)
-
-
-def double_tap(tab, point):
-    """Each touch says when it was made, so that a slow machine can't part the taps."""
-    start = time.time()
-    for step, change in enumerate(["touchStart", "touchEnd"] * 2):
-        tab.touch(change, {1: point}, timestamp=start + 0.06 * step)
-        time.sleep(0.06)
-    tab.settle()
 
 
 def saved_fences(tab):
@@ -48,12 +38,3 @@ with open_tab(390, 800, is_phone=True) as tab:
     expect("the zoom", zoom(tab), 1)
     expect("the fences after zooming out", saved_fences(tab), [((44, 20), (44, 32))])
     expect("the list", tab.texts(".fences .meters"), ["12 m"])
-
-with open_tab(390, 800, is_phone=True) as tab:
-    for column, last_row in [(10, 15), (30, 17), (50, 19)]:
-        tab.swipe(tab.cell(column, 5), tab.cell(column, last_row))
-    double_tap(tab, tab.middle(".fences button"))
-    expect("the list after a double tap", tab.texts(".fences .meters"), ["12 m", "14 m"])
-    expect("the cart", tab.texts(".reed-left"), ["24 of 50 m"])
-    tab.press("Undo")
-    expect("the list after Undo", tab.texts(".fences .meters"), ["10 m", "12 m", "14 m"])
