@@ -149,7 +149,7 @@ The program is all in site/src.
 | fence, plan, draft | Fences, their seasons, and picking them up |
 | dig, digs/, year, discovery, findings, whereabouts, records | The three cities, a year's run, and what comes of it |
 | outlook | The year as far as the season being planned |
-| expedition, planning, replay, commands | The page's state |
+| expedition, planning, replay, scene, commands | The page's state |
 | views/, paint/ | The markup, and the drawing on the canvases |
 
 A year is worked out all at once in a worker, in about a second, and the page then replays it. A season's desert comes from the same code, stopped at its eve. It's kept while it's still right, so changing that season, or going back to an earlier one, needs no wait.

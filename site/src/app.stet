@@ -26,10 +26,8 @@ view Page() {
 
 view Stage() {
   <div class="stage">
-    <div class="toolbar" inert={replay.start.running}>
-      if replay.year is none {
-        <PlanTools/>
-      } else {
+    <div class="toolbar" inert={replay.phase == :starting}>
+      if replay.phase == :watching {
         <Transport/>
         <tabs.Tabs
           id="lenses"
@@ -40,12 +38,14 @@ view Stage() {
         >
           view label(lens) { {lens.title} }
         </tabs.Tabs>
+      } else {
+        <PlanTools/>
       }
     </div>
-    if replay.year is none {
-      <DesertMap/>
-    } else {
+    if replay.phase == :watching {
       <tabs.Panel id="lenses"><DesertMap/></tabs.Panel>
+    } else {
+      <DesertMap/>
     }
     <Timeline/>
   </div>

@@ -24,12 +24,10 @@ pub const all = while_planning + while_watching + at_any_time
 pub var is_guide_open = false
 var listener = Listener()
 
-live available = if replay.is_planning {
-  while_planning + at_any_time
-} else if replay.year is not none {
-  while_watching + at_any_time
-} else {
-  at_any_time
+live available = match replay.phase {
+  :planning => while_planning + at_any_time
+  :starting => at_any_time
+  :watching => while_watching + at_any_time
 }
 
 pub fn show_guide(is_open: Bool) { @is_guide_open = is_open }

@@ -11,7 +11,7 @@ import ./outlook { Outlook }
 import ./plan { Plan, Refusal, reed_taken, shortest_fence }
 import ./weather { Season }
 
-// Whether the chosen season can be planned.
+// Whether the chosen season's desert can be planned on. Nothing changes the plan unless it's ready.
 pub type Readiness = ready | waiting | failed | camp_buried(day: Size)
 
 // A plan, with the season of the change that led to it.
@@ -30,16 +30,17 @@ pub live plan = @version.plan
 pub live fences = standing_in(@draft?.among(@plan) else @plan.fences, @season)
 pub live reed_left = @plan.cartload - reed_taken(@fences, @season)
 
-// The day whose evening the season is planned on. It's none until the outlook has caught up.
-pub live eve = @outlook.evening_before(expedition.dig, @plan.fences, @season)
+// The season is planned on this day's evening. That's its eve, unless the camp is buried sooner,
+// and it's none until the outlook has caught up.
+pub live day_planned_on = @outlook.evening_before(expedition.dig, @plan.fences, @season)
 
-pub live readiness = match @eve {
+pub live readiness = match @day_planned_on {
   some(day) if @outlook.year.is_lost_by(day) => Readiness.camp_buried(day)
   some(_) => Readiness.ready
   none => if @has_worker_failed { Readiness.failed } else { Readiness.waiting }
 }
 
-pub live can_change = @readiness == :ready
+pub live is_ready = @readiness == :ready
 
 // No wind blows before spring, so this needs no worker.
 fn first_outlook() -> Outlook { Outlook(expedition.dig, [], :spring) }
@@ -89,7 +90,7 @@ pub fn choose_season(chosen: Season) {
 }
 
 pub fn pick_up(spot: Spot, reach: Size) {
-  if @can_change { @draft = Draft(@plan, @season, spot, reach: reach) }
+  if @is_ready { @draft = Draft(@plan, @season, spot, reach: reach) }
 }
 
 pub fn drag_to(spot: Spot) {
@@ -146,7 +147,7 @@ pub fn clear() { change(parts_before(@plan.fences, @season), @season) }
 pub fn replace_fences(chosen: [Fence]) { change(chosen, :spring) }
 
 fn change(chosen: [Fence], changed_from: Season) {
-  if not @can_change { return }
+  if not @is_ready { return }
   next = Plan(@plan.cartload, @plan.camp, fences: chosen)
   if next != @plan {
     @history.change(edit @version, it => it = Version { plan: next, changed_from })
@@ -157,11 +158,11 @@ fn change(chosen: [Fence], changed_from: Season) {
 
 pub fn undo_change() {
   changed_from = @version.changed_from
-  if @can_change and @history.undo(edit @version) { finish_change(changed_from) }
+  if @is_ready and @history.undo(edit @version) { finish_change(changed_from) }
 }
 
 pub fn redo_change() {
-  if @can_change and @history.redo(edit @version) { finish_change(@version.changed_from) }
+  if @is_ready and @history.redo(edit @version) { finish_change(@version.changed_from) }
 }
 
 // A change of plan empties the hand, since a draft refers to the plan that it came from.

@@ -1,12 +1,9 @@
-// The year that the player's fences brought, and the day of it that's on show.
+// Starting the seasons, and playing back the year that they bring.
 import worker
 import widgets/toasts
-import ./desert { Desert }
 import ./expedition
-import ./fence { standing_in, tops_of }
-import ./findings { progress_of, score }
+import ./findings { score }
 import ./planning
-import ./weather { Season, season_of }
 import ./year { Year }
 
 pub table Pace | title: Str | days_a_second: F64 {
@@ -22,49 +19,23 @@ pub table Lens | title: Str {
   sand_map     | "Where the sand went"
 }
 
-// There's no year while the player is planning.
+// What the player is doing. `starting` is the wait while the year is worked out, when the page
+// still shows the plan but nothing can change it.
+pub type Phase = planning | starting | watching
+
 pub var year: Year? = none
 pub var day: Size = 0
 pub var is_playing = false
 pub var pace = Pace.steady
 pub var lens = Lens.time_lapse
 
-pub live is_planning = @year is none and not start.running
-pub live last_day = @year?.last_day() else 0
-pub live is_over = @year is not none and @day == @last_day
-pub live season = if @year is none { planning.season } else { season_of(@day) }
-pub live prevailing_wind = expedition.dig.climate.prevailing(@season)
-
-// While the player is planning, the page shows the year as far as their season's eve.
-pub live year_shown = @year else planning.outlook.year
-pub live day_shown = if @year is none { planning.eve else 0 } else { @day }
-pub live rooms_found = @year_shown.rooms_found(@day_shown)
-
-pub live progress = List.filled_by(expedition.dig.rooms.size, room => {
-  progress_of(expedition.dig, @year_shown, room, @day_shown)
-})
-
-// A season that can be planned shows its own fences, in place of those that stood on its eve.
-live is_plan_shown = @year is none and planning.can_change
-live season_of_fences = if @is_plan_shown { planning.season } else { season_of(@day_shown) }
-
-// A year keeps the fences that it was run with, even if another tab changes the plan meanwhile.
-pub live fences_shown = if @is_plan_shown {
-  planning.fences
-} else {
-  standing_in(@year_shown.fences, @season_of_fences)
+pub live phase = match @year {
+  some(_) => Phase.watching
+  none => if start.running { Phase.starting } else { Phase.planning }
 }
 
-// The evening that's on show, after up to so many of the ones before it.
-pub fn evenings(earlier: Size) -> List<Desert> {
-  @year_shown.evenings[max(@day_shown - earlier, 0)..@day_shown + 1]
-}
-
-pub fn evening() -> Desert { evenings(0)[0] }
-
-pub fn fence_tops() -> List<u8> {
-  tops_of(@fences_shown, @season_of_fences, @year_shown.evenings)
-}
+live last_day = @year?.last_day() else 0
+pub live is_over = @phase == :watching and @day == @last_day
 
 pub action start() {
   skip if running
@@ -101,10 +72,6 @@ pub fn play_or_pause() {
 pub fn set_pace(chosen: Pace) { @pace = chosen }
 
 pub fn look_through(chosen: Lens) { @lens = chosen }
-
-pub fn show_season(chosen: Season) {
-  if @year is none { planning.choose_season(chosen) } else { seek(chosen.first_day()) }
-}
 
 task play {
   run while @is_playing

@@ -15,7 +15,7 @@ pub view PlanTools() {
     class="ghost icon"
     aria-label="Undo"
     data-tip="Undo"
-    disabled={not (planning.can_change and planning.history.can_undo())}
+    disabled={not (planning.is_ready and planning.history.can_undo())}
     on.click={planning.undo_change()}
   >
     <Icon name={icons.undo_2}/>
@@ -24,12 +24,12 @@ pub view PlanTools() {
     class="ghost icon"
     aria-label="Redo"
     data-tip="Redo"
-    disabled={not (planning.can_change and planning.history.can_redo())}
+    disabled={not (planning.is_ready and planning.history.can_redo())}
     on.click={planning.redo_change()}
   >
     <Icon name={icons.redo_2}/>
   </button>
-  <button class="ghost" disabled={not planning.can_change or is_clear} on.click={planning.clear()}>
+  <button class="ghost" disabled={not planning.is_ready or is_clear} on.click={planning.clear()}>
     "Clear"
   </button>
 }
@@ -70,7 +70,7 @@ pub view Cart() {
           <button
             class="small"
             aria-label="Keep up fence {row + 1}, of {fence.length()} m"
-            disabled={not planning.can_change}
+            disabled={not planning.is_ready}
             on.click={planning.keep_up(index)}
           >
             "Keep up"
@@ -79,7 +79,7 @@ pub view Cart() {
         <button
           class="ghost icon small"
           aria-label="Remove fence {row + 1}, of {fence.length()} m"
-          disabled={not planning.can_change}
+          disabled={not planning.is_ready}
           on.click={planning.remove(index)}
         >
           <Icon name={icons.x}/>
@@ -107,7 +107,7 @@ view Advice() {
       "A fence heaps up a dune for about twelve meters downwind. Beyond that, the wind comes empty-handed, and digs. "
       <button
         class="link"
-        disabled={not planning.can_change}
+        disabled={not planning.is_ready}
         on.click={planning.replace_fences(expedition.dig.foremans_fences)}
       >
         "Ask the foreman"
@@ -127,7 +127,7 @@ view Advice() {
       if record.best_fences != planning.plan.fences {
         <button
           class="link"
-          disabled={not planning.can_change}
+          disabled={not planning.is_ready}
           on.click={planning.replace_fences(record.best_fences)}
         >
           "Put those fences back"

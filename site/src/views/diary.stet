@@ -2,7 +2,7 @@
 import icons { Icon }
 import ../expedition
 import ../findings { Progress }
-import ../replay
+import ../scene
 import ../year { Year, burial_depth, slabs_on }
 
 // The camp's gauge turns red from this depth, in tenths of a slab.
@@ -10,7 +10,7 @@ const alarming_depth = 75
 
 pub view CampGauge() {
   // It's rounded down, so that it only reads as full once the camp is buried.
-  live tenths = 10 * slabs_on(replay.evening(), expedition.dig.camp) / expedition.dig.camp.size()
+  live tenths = 10 * slabs_on(scene.evening(), expedition.dig.camp) / expedition.dig.camp.size()
 
   <label class="gauge" class.alarming={@tenths >= alarming_depth}>
     <span>"Sand in the camp"</span>
@@ -36,12 +36,12 @@ pub view RoomsSoFar() {
 }
 
 view Tally() {
-  "{replay.rooms_found} of {expedition.dig.rooms.size} rooms discovered"
+  "{scene.rooms_found} of {expedition.dig.rooms.size} rooms discovered"
 }
 
 view RoomList() {
   <ol class="rooms">
-    for i, progress in replay.progress key i {
+    for i, progress in scene.progress key i {
       <li class.discovered={progress is :discovered(_)} class.bare={progress is :bare(_)}>
         <span class="number">"{i + 1}"</span>
         <span>

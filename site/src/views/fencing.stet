@@ -72,7 +72,7 @@ pub view Fencing() {
   <div
     class="fencing"
     class.over-fence={fence_near(planning.plan, planning.season, @cursor) is not none}
-    aria-disabled={not planning.can_change}
+    aria-disabled={not planning.is_ready}
     role="application"
     tabindex="0"
     aria-label="Fences. Arrow keys move, Enter starts or ends a fence, and Delete removes one."
@@ -87,7 +87,7 @@ pub view Fencing() {
       planning.let_go()
     }
   >
-    if planning.can_change { <Lengths/> }
+    if planning.is_ready { <Lengths/> }
     <Pin at={@cursor.middle()} class="cursor" aria-live="polite">
       <span class="sr-only">"{@cursor.x} m east, {@cursor.y} m south"</span>
     </Pin>

@@ -1,14 +1,10 @@
 // The notes that go with the plan of everything glimpsed.
 import ../expedition
 import ../findings { percent_glimpsed }
-import ../replay
+import ../scene
 
 pub view Finds() {
-  live percent = if replay.year is some(year) {
-    percent_glimpsed(expedition.dig, year, replay.day)
-  } else {
-    0
-  }
+  live percent = percent_glimpsed(expedition.dig, scene.year, scene.day)
 
   <h3>"{@percent}% of the city glimpsed"</h3>
   <ul class="legend">
@@ -19,11 +15,11 @@ pub view Finds() {
     <li class="glimpsed">"Floor glimpsed"</li>
     <li class="found">"Room discovered"</li>
   </ul>
-  if replay.rooms_found == 0 {
+  if scene.rooms_found == 0 {
     <p class="muted">"No room has been discovered, so there are no finds to list."</p>
   }
   <ol class="rooms finds" tabindex="0" aria-label="Finds">
-    for i, progress in replay.progress key i {
+    for i, progress in scene.progress key i {
       if progress is not :discovered(_) { continue }
       room = expedition.dig.rooms[i]
       <li class="discovered">

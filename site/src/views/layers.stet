@@ -8,8 +8,8 @@ import ../paint/pen { Pen, fresh_pen }
 import ../paint/ruins
 import ../paint/sand_map
 import ../paint/site_plan
-import ../planning
 import ../replay
+import ../scene
 import ../shelter { Terrain, find_shelter }
 
 // The relief is averaged with this many earlier days.
@@ -39,11 +39,11 @@ pub view Ground() {
 
 pub view Dunes() {
   task paint {
-    restart on @canvases_restored, expedition.dig.id, replay.year_shown.fences, replay.day_shown
+    restart on @canvases_restored, expedition.dig.id, scene.year.fences, scene.day
 
     await next_draw()
     pen = fresh_pen(document.element("canvas#dunes")) else return
-    pixels = dunes.picture(replay.evenings(steadying_days), @texture)
+    pixels = dunes.picture(scene.evenings(steadying_days), @texture)
     pen.put_image_data(ImageData(Uint8ClampedArray(pixels), picture_width, picture_height), 0, 0)
   }
 
@@ -52,11 +52,11 @@ pub view Dunes() {
 
 pub view SitePlan() {
   task paint {
-    restart on @canvases_restored, replay.day
+    restart on @canvases_restored, scene.day
 
     await next_draw()
     pen = fresh_pen(document.element("canvas#site-plan")) else return
-    if replay.year is some(year) { site_plan.paint(pen, expedition.dig, year, replay.day) }
+    site_plan.paint(pen, expedition.dig, scene.year, scene.day)
   }
 
   <canvas id="site-plan" width="1920" height="1200" aria-hidden="true"></canvas>
@@ -64,11 +64,11 @@ pub view SitePlan() {
 
 pub view SandMap() {
   task paint {
-    restart on @canvases_restored, replay.day
+    restart on @canvases_restored, scene.day
 
     await next_draw()
     pen = fresh_pen(document.element("canvas#sand-map")) else return
-    sand_map.paint(pen, expedition.dig, replay.evening().city_sand)
+    sand_map.paint(pen, expedition.dig, scene.evening().city_sand)
   }
 
   <canvas id="sand-map" width="1920" height="1200" aria-hidden="true"></canvas>
@@ -80,21 +80,21 @@ pub view Marks() {
   task paint {
     restart on @canvases_restored,
       expedition.dig.id,
-      replay.year_shown.fences,
-      replay.day_shown,
-      replay.fences_shown,
-      replay.season,
-      replay.is_planning
+      scene.year.fences,
+      scene.day,
+      scene.fences,
+      scene.season,
+      replay.phase
 
     await next_draw()
     pen = fresh_pen(document.element("canvas#marks")) else return
-    if replay.is_planning {
+    if replay.phase == :planning {
       marks.paint_survey(pen, @walls)
     } else {
       marks.paint_strings(pen, expedition.dig.rooms.map(room => room.floor))
     }
 
-    marks.paint_camp(pen, expedition.dig.camp, replay.evening())
+    marks.paint_camp(pen, expedition.dig.camp, scene.evening())
     paint_fences(pen)
   }
 
@@ -103,21 +103,20 @@ pub view Marks() {
     width="1920"
     height="1200"
     role="img"
-    aria-label="A map of {expedition.dig.title} on day {replay.day_shown}"
+    aria-label="A map of {expedition.dig.title} on day {scene.day}"
   ></canvas>
 }
 
 fn paint_fences(pen: Pen) {
-  desert = replay.evening()
-  terrain = Terrain { depths: desert.depths(), fence_tops: replay.fence_tops() }
-  can_change = replay.is_planning and planning.can_change
-  if can_change {
-    marks.paint_shelter(pen, find_shelter(terrain, replay.prevailing_wind.heading), desert)
+  desert = scene.evening()
+  terrain = Terrain { depths: desert.depths(), fence_tops: scene.fence_tops() }
+  if scene.can_change_fences {
+    marks.paint_shelter(pen, find_shelter(terrain, scene.prevailing_wind.heading), desert)
   }
 
-  for fence in replay.fences_shown {
+  for fence in scene.fences {
     color = if fence.crosses(expedition.dig.camp) { "#c22f22" } else { "#3d2a14" }
     marks.paint_fence(pen, fence, terrain.fence_tops, desert, color)
-    if can_change { marks.paint_handles(pen, fence, color) }
+    if scene.can_change_fences { marks.paint_handles(pen, fence, color) }
   }
 }

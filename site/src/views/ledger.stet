@@ -1,10 +1,10 @@
 // The figures that go with the map of where the sand went.
 import ../expedition
-import ../replay
+import ../scene
 import ../whereabouts { Whereabouts }
 
 pub view Ledger() {
-  live desert = replay.evening()
+  live desert = scene.evening()
   live found = Whereabouts(expedition.dig, @desert.city_sand)
 
   <h3>"The city's sand"</h3>

@@ -1,8 +1,8 @@
 // The map, with the layers that suit what the player is doing.
 import browser
 import ../expedition
-import ../planning
 import ../replay
+import ../scene
 import ./breeze { Breeze }
 import ./fencing { Fencing }
 import ./layers { Dunes, Ground, Marks, SandMap, SitePlan, repaint_when_restored }
@@ -12,31 +12,31 @@ import ./pin { Pin }
 const days_in_the_news = 20
 
 pub view DesertMap() {
-  is_windy = replay.lens == :time_lapse and (replay.year is none or replay.is_playing)
-
-  // Only the fencing layer stays while there's no desert to show, so that it keeps the focus.
-  is_blank = replay.year is none and planning.eve is none
+  is_watching = replay.phase == :watching
+  is_windy = replay.lens == :time_lapse and (replay.is_playing or not is_watching)
 
   <div
     class="map"
-    class.blank={is_blank}
-    class.in-year={replay.year is not none}
+    class.blank={scene.is_blank}
+    class.in-year={is_watching}
     class.faded={replay.lens == :sand_map}
     on.mount={repaint_when_restored(element)}
   >
     <Ground/>
     if replay.lens == :plan { <SitePlan/> } else { <Dunes/> }
-    if is_windy { <Breeze wind={replay.prevailing_wind}/> }
+    if is_windy { <Breeze wind={scene.prevailing_wind}/> }
     <Marks/>
     if replay.lens == :sand_map { <SandMap/> }
-    <Labels/>
+    <Labels is_watching={is_watching}/>
     <div class="scale" aria-hidden="true"><span>"10 m"</span>"↑ N"</div>
-    if replay.year is none { <div class="eve">"Evening of day {replay.day_shown}"</div> }
-    if replay.is_planning { <Fencing/> }
+    if not is_watching { <div class="eve">"Evening of day {scene.day}"</div> }
+
+    // This stays while the map is blank, so that it keeps the focus.
+    if replay.phase == :planning { <Fencing/> }
   </div>
 }
 
-view Labels() {
+view Labels(is_watching: Bool) {
   (camp_x, _) = expedition.dig.camp.middle()
 
   <Pin
@@ -45,19 +45,17 @@ view Labels() {
   >
     "Camp"
   </Pin>
-  for i, progress in replay.progress key i {
+  for i, progress in scene.progress key i {
     room = expedition.dig.rooms[i]
     corner = (F64(room.floor.x), F64(room.floor.y))
     <Pin
-      at={if replay.year is none { room.floor.middle() } else { corner }}
+      at={if is_watching { corner } else { room.floor.middle() }}
       class="room-number"
       class.discovered={progress is :discovered(_)}
     >
       "{i + 1}"
     </Pin>
-    if replay.year is not none
-        and progress is :discovered(day)
-        and replay.day < day + days_in_the_news {
+    if is_watching and progress is :discovered(day) and scene.day < day + days_in_the_news {
       <Pin at={room.floor.middle()} class="news">{room.name}</Pin>
     }
   }

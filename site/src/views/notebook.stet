@@ -6,6 +6,7 @@ import ../expedition
 import ../findings
 import ../planning
 import ../replay
+import ../scene
 import ../year { burial_depth }
 import ./cart { Cart }
 import ./diary { CampGauge, Rooms, RoomsSoFar, Verdict }
@@ -16,10 +17,10 @@ import ./timeline { describe }
 pub view Notebook() {
   <aside
     class="notebook"
-    class.briefing={replay.year is none}
+    class.briefing={replay.phase != :watching}
     on.mount={ignore_double_clicks(element)}
   >
-    if replay.year is none { <Briefing/> } else { <Diary/> }
+    if replay.phase == :watching { <Diary/> } else { <Briefing/> }
   </aside>
 }
 
@@ -43,6 +44,8 @@ view Briefing() {
     }
   }
 
+  is_starting = replay.phase == :starting
+
   <h2>{expedition.dig.title}</h2>
   <p class="muted">{expedition.dig.brief}</p>
   <ul class="goals">
@@ -59,26 +62,26 @@ view Briefing() {
       "Find {expedition.dig.targets[0]}, {expedition.dig.targets[1]} or {expedition.dig.targets[2]} rooms for one, two or three stars."
     </li>
   </ul>
-  if planning.season != :spring and planning.eve is not none {
+  if planning.season != :spring and not scene.is_blank {
     <RoomsSoFar/>
     <CampGauge/>
   }
-  <div class="stack" inert={not replay.is_planning}><Cart/></div>
-  <button id="start" class="primary" aria-busy={replay.start.running} on.click={replay.start()}>
+  <div class="stack" inert={is_starting}><Cart/></div>
+  <button id="start" class="primary" aria-busy={is_starting} on.click={replay.start()}>
     <Icon name={icons.wind}/>
-    if replay.start.running { "The wind is rising…" } else { "Start the seasons" }
+    if is_starting { "The wind is rising…" } else { "Start the seasons" }
   </button>
 }
 
 view Diary() {
   <header class="date">
     <hgroup>
-      <h2>"Day {replay.day}"</h2>
+      <h2>"Day {scene.day}"</h2>
       <p>
-        if replay.day == 0 {
+        if scene.day == 0 {
           "The fences are up"
         } else {
-          {describe(expedition.dig.climate.wind_on(replay.day))}
+          {describe(expedition.dig.climate.wind_on(scene.day))}
         }
       </p>
     </hgroup>
@@ -87,8 +90,8 @@ view Diary() {
     </button>
   </header>
   <div role="status" class="ending">
-    if replay.is_over and replay.year is some(year) {
-      <Verdict is_camp_buried={year.is_camp_buried} score={findings.score(year)}/>
+    if replay.is_over {
+      <Verdict is_camp_buried={scene.year.is_camp_buried} score={findings.score(scene.year)}/>
     }
   </div>
   match replay.lens {

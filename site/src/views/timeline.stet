@@ -2,17 +2,18 @@
 import icons { Icon }
 import ../expedition
 import ../replay { Pace }
+import ../scene
 import ../weather { Season, Wind, days_in_year, force_of }
 
 pub view Timeline() {
   <div class="timeline">
-    if replay.year is not none {
+    if replay.phase == :watching {
       <input
         type="range"
         aria-label="Day"
         min="0"
         max={days_in_year}
-        value={replay.day}
+        value={scene.day}
         on.input={replay.seek(value)}
       />
     }
@@ -22,8 +23,8 @@ pub view Timeline() {
         <button
           class="plain"
           aria-label="{season.title}: {describe(wind)}"
-          aria-pressed={season == replay.season}
-          on.click={replay.show_season(season)}
+          aria-pressed={season == scene.season}
+          on.click={scene.show_season(season)}
         >
           <Vane wind={wind}/>
           <span><b>{season.title}</b><small>{describe(wind)}</small></span>
