@@ -4,91 +4,71 @@ import ../expedition
 import ../paint/dunes
 import ../paint/field { picture_height, picture_width }
 import ../paint/marks
-import ../paint/pen { Pen, fresh_pen }
+import ../paint/pen { Pen }
 import ../paint/ruins
 import ../paint/sand_map
 import ../paint/site_plan
 import ../replay
 import ../scene
 import ../shelter { Terrain, find_shelter }
+import ./layer { Layer }
 
 // The relief is averaged with this many earlier days.
 const steadying_days = 3
 
 var texture = dunes.Texture()
 
-// When the browser resets its graphics, it gives each canvas back blank. So every layer is
-// repainted when this changes.
-var canvases_restored = 0
-
-// The event doesn't bubble, so it's caught on its way down.
-pub fn repaint_when_restored(map: HTMLElement) {
-  map.on_contextrestored(_ => @canvases_restored += 1, capture: true)
-}
+// These decide which evening is on show, and are quicker to compare than its sand.
+live evening_key = (expedition.dig.id, scene.year.fences, scene.day)
 
 pub view Ground() {
-  task paint {
-    restart on @canvases_restored, expedition.dig.id
-
-    await next_draw()
-    ruins.paint(fresh_pen(document.element("canvas#ground")) else return, expedition.dig)
-  }
-
-  <canvas id="ground" width="1920" height="1200" aria-hidden="true"></canvas>
+  <Layer
+    id="ground"
+    shows={expedition.dig.id}
+    paint={pen => ruins.paint(pen, expedition.dig)}
+    aria-hidden="true"
+  />
 }
 
 pub view Dunes() {
-  task paint {
-    restart on @canvases_restored, expedition.dig.id, scene.year.fences, scene.day
+  <Layer
+    id="dunes"
+    shows={@evening_key}
+    paint={paint_dunes}
+    pixels_per_cell={field.pixels_per_cell}
+    aria-hidden="true"
+  />
+}
 
-    await next_draw()
-    pen = fresh_pen(document.element("canvas#dunes")) else return
-    pixels = dunes.picture(scene.evenings(steadying_days), @texture)
-    pen.put_image_data(ImageData(Uint8ClampedArray(pixels), picture_width, picture_height), 0, 0)
-  }
-
-  <canvas id="dunes" width={picture_width} height={picture_height} aria-hidden="true"></canvas>
+fn paint_dunes(pen: Pen) {
+  pixels = dunes.picture(scene.evenings(steadying_days), @texture)
+  pen.put_image_data(ImageData(Uint8ClampedArray(pixels), picture_width, picture_height), 0, 0)
 }
 
 pub view SitePlan() {
-  task paint {
-    restart on @canvases_restored, scene.day
-
-    await next_draw()
-    pen = fresh_pen(document.element("canvas#site-plan")) else return
-    site_plan.paint(pen, expedition.dig, scene.year, scene.day)
-  }
-
-  <canvas id="site-plan" width="1920" height="1200" aria-hidden="true"></canvas>
+  <Layer
+    id="site-plan"
+    shows={@evening_key}
+    paint={pen => site_plan.paint(pen, expedition.dig, scene.year, scene.day)}
+    aria-hidden="true"
+  />
 }
 
 pub view SandMap() {
-  task paint {
-    restart on @canvases_restored, scene.day
-
-    await next_draw()
-    pen = fresh_pen(document.element("canvas#sand-map")) else return
-    sand_map.paint(pen, expedition.dig, scene.evening().city_sand)
-  }
-
-  <canvas id="sand-map" width="1920" height="1200" aria-hidden="true"></canvas>
+  <Layer
+    id="sand-map"
+    shows={@evening_key}
+    paint={pen => sand_map.paint(pen, expedition.dig, scene.evening().city_sand)}
+    aria-hidden="true"
+  />
 }
 
 pub view Marks() {
   live walls = expedition.dig.walls()
+  live has_survey = replay.phase == :planning
 
-  task paint {
-    restart on @canvases_restored,
-      expedition.dig.id,
-      scene.year.fences,
-      scene.day,
-      scene.fences,
-      scene.season,
-      replay.phase
-
-    await next_draw()
-    pen = fresh_pen(document.element("canvas#marks")) else return
-    if replay.phase == :planning {
+  fn paint(pen: Pen) {
+    if @has_survey {
       marks.paint_survey(pen, @walls)
     } else {
       marks.paint_strings(pen, expedition.dig.rooms.map(room => room.floor))
@@ -98,13 +78,13 @@ pub view Marks() {
     paint_fences(pen)
   }
 
-  <canvas
+  <Layer
     id="marks"
-    width="1920"
-    height="1200"
+    shows={(@evening_key, scene.fences, scene.season, @has_survey)}
+    paint={paint}
     role="img"
     aria-label="A map of {expedition.dig.title} on day {scene.day}"
-  ></canvas>
+  />
 }
 
 fn paint_fences(pen: Pen) {

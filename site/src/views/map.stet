@@ -1,11 +1,10 @@
 // The map, with the layers that suit what the player is doing.
-import browser
 import ../expedition
 import ../replay
 import ../scene
 import ./breeze { Breeze }
 import ./fencing { Fencing }
-import ./layers { Dunes, Ground, Marks, SandMap, SitePlan, repaint_when_restored }
+import ./layers { Dunes, Ground, Marks, SandMap, SitePlan }
 import ./pin { Pin }
 
 // A room's name shows on the map for this many days after it's discovered.
@@ -20,7 +19,6 @@ pub view DesertMap() {
     class.blank={scene.is_blank}
     class.in-year={is_watching}
     class.faded={replay.lens == :sand_map}
-    on.mount={repaint_when_restored(element)}
   >
     <Ground/>
     if replay.lens == :plan { <SitePlan/> } else { <Dunes/> }
