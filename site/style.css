@@ -234,12 +234,6 @@ h3 { margin: 0; font-size: 1.05rem; font-weight: 500 }
 .legend { display: flex; flex-wrap: wrap; gap: 0.2rem 1rem; margin: 0; padding: 0; color: var(--muted-foreground); list-style: none }
 .legend li { display: flex; align-items: center; gap: 0.4rem; margin: 0 }
 .legend li::before { content: ""; width: 0.8em; height: 0.8em; outline: 1px solid #fff6; background: var(--swatch) }
-.legend .unseen { --swatch: #fbf5e6 }
-.legend .ground { --swatch: #e7d8b5 }
-.legend .wall { --swatch: #33241a }
-.legend .street { --swatch: #78748c }
-.legend .glimpsed { --swatch: #e0a97e }
-.legend .found { --swatch: #7dbdb0 }
 
 .finds { gap: 0.55rem }
 .finds p { grid-column: 2 / -1; color: var(--muted-foreground); font-family: var(--font-heading); font-style: italic }
@@ -262,9 +256,6 @@ h3 { margin: 0; font-size: 1.05rem; font-weight: 500 }
 .ledger .total { padding-top: 0.25rem; border-top: 1px solid var(--border); font-weight: 600 }
 
 .whereabouts div::before { content: ""; width: 0.8em; height: 0.8em; border-radius: 50%; outline: 1px solid #fff6; background: var(--swatch) }
-.whereabouts .on-city { --swatch: #c98a1b }
-.whereabouts .in-camp { --swatch: #d6402b }
-.whereabouts .in-desert { --swatch: #2a64b8 }
 
 /* The guide */
 

@@ -1,6 +1,7 @@
 // The notes that go with the plan of everything glimpsed.
 import ../expedition
 import ../findings { percent_glimpsed }
+import ../paint/site_plan { Wash }
 import ../scene
 
 pub view Finds() {
@@ -8,12 +9,10 @@ pub view Finds() {
 
   <h3>"{@percent}% of the city glimpsed"</h3>
   <ul class="legend">
-    <li class="unseen">"Never bare"</li>
-    <li class="ground">"Open ground"</li>
-    <li class="wall">"Wall"</li>
-    <li class="street">"Street"</li>
-    <li class="glimpsed">"Floor glimpsed"</li>
-    <li class="found">"Room discovered"</li>
+    for wash in Wash.all {
+      color = wash.color
+      <li style.--swatch="rgb({color.red} {color.green} {color.blue})">{wash.title}</li>
+    }
   </ul>
   if scene.rooms_found == 0 {
     <p class="muted">"No room has been discovered, so there are no finds to list."</p>
