@@ -1,7 +1,7 @@
 import test_tabs { css }
 import ../../helpers {
   drag_finger, fence_lengths, fence_list, is_fence_drawn, land_finger, messages, open_touch_screen,
-  plan_season, reed_left, slide_finger, wait_for_desert,
+  plan_season, reed_left, slide_finger, swipe, wait_for_desert,
 }
 
 with test_tabs
@@ -53,4 +53,18 @@ test "a second finger lets go of the fence in hand, with no message and no step 
   // The foreman is offered only when no season has a fence.
   tab.click("Undo")
   expect tab.is_visible("Ask the foreman") and tab.is_disabled("Undo")
+}
+
+test "the first finger doesn't scroll the page once the second has lifted" {
+  tab = open_touch_screen(390, 600)
+  land_finger(tab, 24, 55)
+  land_finger(tab, 70, 30, finger: 2)
+  tab.finger_up(finger: 2)
+  slide_finger(tab, 24, 5)
+  tab.finger_up()
+  expect tab.bounding_box(css(".masthead")).y == 0.0 and fence_list(tab) == []
+
+  // There was room to scroll.
+  swipe(tab, (200.0, 500.0), (200.0, 300.0))
+  expect tab.bounding_box(css(".masthead")).y < 0.0
 }
