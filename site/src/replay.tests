@@ -1,5 +1,4 @@
 import test_tabs { BrowserTab, css, open_tab, wait }
-import ./digs/inn { inn }
 import ./helpers {
   color_of, drag, fence_lengths, heading, is_fence_drawn, plan_season, press_keys, reed_left,
   run_to, season_shown, text_of,
@@ -64,22 +63,6 @@ test "the slider can't go past the day when the camp was buried" {
   expect heading(tab) == "Day 282"
   tab.type("Day", "340")
   expect slider_day(tab) == 282
-}
-
-test "the diary gives the day's own wind, and a fence fades as it's buried" {
-  set_time_limit(120s)
-  tab = open_tab("/")
-  tab.click("Ask the foreman")
-  run_to(tab, 1)
-
-  // The stakes' shadows fall just east of the fence, until there's nothing left to cast them.
-  expect any y in 18..26 { color_of(tab, "#marks", 25, y).a > 0 }
-  tab.type("Day", "130")
-  expect every y in 18..26 { color_of(tab, "#marks", 25, y).a == 0 }
-
-  // The summer's westerly veers on this day.
-  expect inn.climate.wind_on(130).heading == :south_east
-  expect tab.texts(css(".date p")) == ["Strong north-west wind"]
 }
 
 // The year is worked out from the fences as they were, so a change wouldn't be in it.

@@ -72,7 +72,10 @@ pub fn veer(heading: Heading, chance: Percent, edit dice: Dice) -> Heading {
   heading.turned(if roll < chance { -1 } else { 1 })
 }
 
-pub table force_of(strength: Percent) -> Str {
+// As in "Strong west wind".
+pub fn Wind.description(self) -> Text { "{force_of(@strength)} {@heading.source} wind" }
+
+table force_of(strength: Percent) -> Str {
   0..=34  => "Light"
   35..=54 => "Steady"
   55..=69 => "Strong"

@@ -1,68 +1,52 @@
-// How the rooms and the camp stand on the day that's on show, and how the year ended.
-import icons { Icon }
+// The panel while the year is on show: the day's notes for each view, and how the year ended.
 import ../expedition
-import ../findings { Progress }
+import ../findings
+import ../replay
 import ../scene
-import ../year { Year, burial_depth, slabs_on }
+import ./camp_gauge { CampGauge }
+import ./finds { Finds }
+import ./ledger { Ledger }
+import ./rooms { RoomList, Tally }
+import ./stars { Stars }
 
-// The camp's gauge turns red from this depth, in tenths of a slab.
-const alarming_depth = 75
-
-pub view CampGauge() {
-  // It's rounded down, so that it only reads as full once the camp is buried.
-  live tenths = 10 * slabs_on(scene.evening(), expedition.dig.camp) / expedition.dig.camp.size()
-
-  <label class="gauge" class.alarming={@tenths >= alarming_depth}>
-    <span>"Sand in the camp"</span>
-    <b class="camp-depth">"{@tenths / 10}.{@tenths % 10} of {burial_depth} slabs"</b>
-    <progress max={10 * burial_depth} value={@tenths}></progress>
-  </label>
-}
-
-pub view Rooms() {
-  <h3><Tally/></h3>
-  <RoomList/>
-}
-
-// The list is folded away to leave room for the fences. The map marks the rooms that are found.
-pub view RoomsSoFar() {
-  // Chromium's Tab skips a <details> that's itself an item of a phone's `reading-flow`.
-  <div class="so-far">
-    <details>
-      <summary><Tally/></summary>
-      <RoomList/>
-    </details>
-  </div>
-}
-
-view Tally() {
-  "{scene.rooms_found} of {expedition.dig.rooms.size} rooms discovered"
-}
-
-view RoomList() {
-  <ol class="rooms">
-    for i, progress in scene.progress key i {
-      <li class.discovered={progress is :discovered(_)} class.bare={progress is :bare(_)}>
-        <span class="number">"{i + 1}"</span>
-        <span>
-          if progress is :discovered(_) { {expedition.dig.rooms[i].name} } else { "Unknown room" }
-        </span>
-        <small>{describe(progress, expedition.dig.days_required)}</small>
-      </li>
+pub view Diary() {
+  <header class="date">
+    <hgroup>
+      <h2>"Day {scene.day}"</h2>
+      <p>
+        if scene.day == 0 {
+          "The fences are up"
+        } else {
+          {expedition.dig.climate.wind_on(scene.day).description()}
+        }
+      </p>
+    </hgroup>
+    <button class="small" class.primary={replay.is_over} on.click={change_fences()}>
+      "Change the fences"
+    </button>
+  </header>
+  <div role="status" class="ending">
+    if replay.is_over {
+      <Verdict is_camp_buried={scene.year.is_camp_buried} score={findings.score(scene.year)}/>
     }
-  </ol>
-}
-
-fn describe(progress: Progress, days_required: Size) -> Text {
-  match progress {
-    :unseen => "buried"
-    :glimpsed => "glimpsed"
-    :bare(days) => "bare for {days} of {days_required} days"
-    :discovered(day) => "found on day {day}"
+  </div>
+  match replay.lens {
+    :time_lapse => {
+      <CampGauge/>
+      <h3><Tally/></h3>
+      <RoomList/>
+    }
+    :plan => <Finds/>
+    :sand_map => <Ledger/>
   }
 }
 
-pub view Verdict(is_camp_buried: Bool, score: Size) {
+fn change_fences() {
+  replay.back_to_planning()
+  Window.focus("start")
+}
+
+view Verdict(is_camp_buried: Bool, score: Size) {
   <div class="verdict" class.lost={is_camp_buried}>
     if is_camp_buried {
       <h3>"The camp is buried"</h3>
@@ -80,12 +64,4 @@ pub view Verdict(is_camp_buried: Bool, score: Size) {
       </p>
     }
   </div>
-}
-
-pub view Stars(count: Size) {
-  <span class="stars" role="img" aria-label="{count} of 3 stars">
-    for star in 0..3 {
-      <span class.earned={star < count}><Icon name={icons.star}/></span>
-    }
-  </span>
 }

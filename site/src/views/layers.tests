@@ -55,3 +55,15 @@ test "each view draws just the fences that stand on the day shown" {
     }
   }
 }
+
+test "a fence fades as it's buried" {
+  set_time_limit(120s)
+  tab = open_tab("/")
+  tab.click("Ask the foreman")
+  run_to(tab, 1)
+
+  // The stakes' shadows fall just east of the fence, until there's nothing left to cast them.
+  expect any y in 18..26 { color_of(tab, "#marks", 25, y).a > 0 }
+  tab.type("Day", "130")
+  expect every y in 18..26 { color_of(tab, "#marks", 25, y).a == 0 }
+}

@@ -4,10 +4,10 @@ import ../commands
 import ../dig { Dig }
 import ../digs/all { digs }
 import ../expedition
-import ../findings { stars }
+import ../findings
 import ../planning
 import ../replay
-import ./diary { Stars }
+import ./stars { Stars }
 
 pub view Masthead() {
   <header class="masthead">
@@ -20,7 +20,7 @@ pub view Masthead() {
           on.click={travel_to(dig)}
         >
           <span>{dig.title}</span>
-          <Stars count={stars(dig, expedition.record_for(dig.id).best_score)}/>
+          <Stars count={findings.stars(dig, expedition.record_for(dig.id).best_score)}/>
         </button>
       }
     </nav>

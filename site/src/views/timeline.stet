@@ -3,7 +3,7 @@ import icons { Icon }
 import ../expedition
 import ../replay { Pace }
 import ../scene
-import ../weather { Season, Wind, days_in_year, force_of }
+import ../weather { Season, Wind, days_in_year }
 
 pub view Timeline() {
   <div class="timeline">
@@ -22,21 +22,19 @@ pub view Timeline() {
         wind = expedition.dig.climate.prevailing(season)
         <button
           class="plain"
-          aria-label="{season.title}: {describe(wind)}"
+          aria-label="{season.title}: {wind.description()}"
           aria-pressed={season == scene.season}
           on.click={scene.show_season(season)}
         >
           <Vane wind={wind}/>
-          <span><b>{season.title}</b><small>{describe(wind)}</small></span>
+          <span><b>{season.title}</b><small>{wind.description()}</small></span>
         </button>
       }
     </div>
   </div>
 }
 
-pub fn describe(wind: Wind) -> Text { "{force_of(wind.strength)} {wind.heading.source} wind" }
-
-pub view Vane(wind: Wind) {
+view Vane(wind: Wind) {
   <span class="vane" style.rotate="{45 * Int(wind.heading)}deg">
     <Icon name={icons.move_right}/>
   </span>
