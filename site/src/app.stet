@@ -3,13 +3,13 @@ import widgets/tabs
 import widgets/toasts
 import widgets/tooltips
 import ./commands
-import ./replay { Lens }
-import ./views/cart { PlanTools }
+import ./replay
 import ./views/guide { Guide }
 import ./views/map { DesertMap }
 import ./views/masthead { Masthead }
 import ./views/notebook { Notebook }
-import ./views/timeline { Timeline, Transport }
+import ./views/timeline { Timeline }
+import ./views/toolbar { Toolbar }
 
 view Page() {
   <div class="app dark" on.keydown={commands.press(event)}>
@@ -26,22 +26,7 @@ view Page() {
 
 view Stage() {
   <div class="stage">
-    <div class="toolbar" inert={replay.phase == :starting}>
-      if replay.phase == :watching {
-        <Transport/>
-        <tabs.Tabs
-          id="lenses"
-          aria-label="Views of the year"
-          items={Lens.all}
-          selected={replay.lens}
-          on.select={replay.look_through(value)}
-        >
-          view label(lens) { {lens.title} }
-        </tabs.Tabs>
-      } else {
-        <PlanTools/>
-      }
-    </div>
+    <Toolbar/>
     if replay.phase == :watching {
       <tabs.Panel id="lenses"><DesertMap/></tabs.Panel>
     } else {

@@ -1,54 +1,8 @@
-// The controls that go with planning.
+// The season's reed, the list of its fences, and advice on them.
 import icons { Icon }
 import ../expedition
 import ../fence { Fence }
 import ../planning
-
-pub view PlanTools() {
-  is_clear = planning.plan.fences.all(fence => fence.last_season.is_before(planning.season))
-
-  <div class="prompt" role="status" tabindex="-1">
-    <h3>"Planning {planning.season.name}"</h3>
-    <Instructions/>
-  </div>
-  <button
-    class="ghost icon"
-    aria-label="Undo"
-    data-tip="Undo"
-    disabled={not (planning.is_ready and planning.history.can_undo())}
-    on.click={planning.undo_change()}
-  >
-    <Icon name={icons.undo_2}/>
-  </button>
-  <button
-    class="ghost icon"
-    aria-label="Redo"
-    data-tip="Redo"
-    disabled={not (planning.is_ready and planning.history.can_redo())}
-    on.click={planning.redo_change()}
-  >
-    <Icon name={icons.redo_2}/>
-  </button>
-  <button class="ghost" disabled={not planning.is_ready or is_clear} on.click={planning.clear()}>
-    "Clear"
-  </button>
-}
-
-view Instructions() {
-  match planning.readiness {
-    :ready => <p>"Drag on the sand to plant a fence. Drag a fence, or either end, to move it."</p>
-    :waiting => <p>
-      "Working out how the sand will lie. You can change the fences once it's ready."
-    </p>
-    :failed => <p class="trouble">
-      "The winds couldn't be loaded. Check your connection. "
-      <button class="link" on.click={planning.try_again()}>"Try again"</button>
-    </p>
-    :camp_buried(day) => <p class="trouble">
-      "The camp was buried on day {day}. Choose an earlier season to save it."
-    </p>
-  }
-}
 
 pub view Cart() {
   // The season's fences, each with its place in the whole plan.
