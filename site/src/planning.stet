@@ -45,10 +45,12 @@ pub live is_ready = @readiness == :ready
 // No wind blows before spring, so this needs no worker.
 fn first_outlook() -> Outlook { Outlook(expedition.dig, [], :spring) }
 
-fn saved_plan() -> Plan {
-  dig = expedition.dig
-  Plan(dig.cartload, dig.camp, fences: expedition.saved_fences)
+// Leaves out any of the fences that break the open dig's rules.
+fn plan_of(fences: [Fence]) -> Plan {
+  Plan(expedition.dig.cartload, expedition.dig.camp, fences: fences)
 }
+
+fn saved_plan() -> Plan { plan_of(expedition.saved_fences) }
 
 pub fn open_dig() {
   @outlook = first_outlook()
@@ -104,7 +106,7 @@ pub fn put_down() {
   if held.refusal(@plan) is some(refusal) {
     toasts.show(explain(refusal, held), kind: :info)
   } else {
-    change(held.among(@plan), @season)
+    change(plan_of(held.among(@plan)), @season)
   }
 }
 
@@ -128,7 +130,7 @@ pub fn discard(spot: Spot) {
 pub fn remove(index: Size) {
   var rest = copy @plan
   rest.remove(index, @season)
-  change(rest.fences, @season)
+  change(rest, @season)
 }
 
 pub fn keep_up(index: Size) {
@@ -138,17 +140,18 @@ pub fn keep_up(index: Size) {
     left = "{short.name} has only {@plan.reed_left(short)} m left"
     toasts.show("{needed}, and {left}. Shorten or remove a fence there first.", kind: :info)
   } else {
-    change(kept.fences, @season)
+    change(kept, @season)
   }
 }
 
-pub fn clear() { change(parts_before(@plan.fences, @season), @season) }
+pub fn clear() {
+  change(plan_of(parts_before(@plan.fences, @season)), @season)
+}
 
-pub fn replace_fences(chosen: [Fence]) { change(chosen, :spring) }
+pub fn replace_fences(chosen: [Fence]) { change(plan_of(chosen), :spring) }
 
-fn change(chosen: [Fence], changed_from: Season) {
+fn change(next: Plan, changed_from: Season) {
   if not @is_ready { return }
-  next = Plan(@plan.cartload, @plan.camp, fences: chosen)
   if next != @plan {
     @history.change(edit @version, it => it = Version { plan: next, changed_from })
   }
