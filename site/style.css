@@ -190,7 +190,6 @@ h3 { margin: 0; font-size: 1.05rem; font-weight: 500 }
 .goals li { display: flex; gap: 0.6rem; margin: 0 }
 .goals svg { flex: none; margin-top: 0.2em; color: var(--gold) }
 
-.gauge.alarming { --primary: var(--alarm) }
 .gauge.alarming b { color: var(--alarm) }
 
 .rooms { display: grid; gap: 0.3rem; margin: 0; padding: 0; color: var(--muted-foreground); list-style: none }

@@ -3,7 +3,7 @@ import ../expedition
 import ../scene
 import ../year { burial_depth, slabs_on }
 
-// The camp's gauge turns red from this depth, in tenths of a slab.
+// The gauge's figure turns red from this depth, in tenths of a slab. Its bar stays gold.
 const alarming_depth = 75
 
 pub view CampGauge() {
