@@ -171,13 +171,13 @@ fn Desert.blow(edit self, wind: Wind, dawn: Terrain, luck: u32) {
 
   claim every cell: Cell { @depth(cell) >= old @depth(cell) - 1 }
 
-  // Nor is a slab lifted from a sheltered spot, or a second from any, and then replaced by another.
+  // Nor is a second slab lifted from any spot, and then replaced by another.
   claim before Desert.move_slab(_, from, _, _) { Desert.move_slab(from: from) never called }
-  claim before Desert.move_slab(_, from, _, _) { not is_sheltered(dawn, wind.heading, from) }
 
-  // A slab that lands on bare ground stays there, so it can't come and go unseen between evenings.
-  claim before Desert.move_slab(_, from, _, _) { dawn.depths[from] > 0 }
+  // Each slab leaves a spot that was open and had sand at dawn. So one that lands on bare ground
+  // stays there, and can't come and go unseen between evenings.
   claim before Desert.move_slab(_, from, to, _) { can_be_blown(dawn, wind.heading, from, to) }
+
   claim @first_counts() == old @first_counts()
   claim @other_sand.blown_in <= old @other_sand.blown_in + most_blown_in_a_day
 

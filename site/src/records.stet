@@ -33,15 +33,9 @@ pub fn Records.enter_year(edit self, id: Str, score: Size, fences: [Fence]) {
   claim @for_dig(id).fences == was.fences
   claim every other: Text { other == id or @digs.get(other) == (old @digs).get(other) }
 
-  @digs.get_or_insert(id, Record {}).enter(score, fences)
-}
-
-fn Record.enter(edit self, score: Size, fences: [Fence]) {
-  claim @best_score == max(old @best_score, score)
-  claim @best_fences == if score > old @best_score { fences } else { old @best_fences }
-
-  if score > @best_score {
-    @best_score = score
-    @best_fences = fences
+  edit record = @digs.get_or_insert(id, Record {})
+  if score > record.best_score {
+    record.best_score = score
+    record.best_fences = fences
   }
 }
