@@ -1,5 +1,5 @@
-import test_tabs { css, open_tab }
-import ./helpers { color_of, heading }
+import test_tabs { css, open_tab, wait }
+import ./helpers { color_of, fence_list, heading, reed_left }
 
 with test_tabs
 
@@ -19,6 +19,25 @@ test "the page opens on a city that's all under sand" {
   // The well house has a turquoise floor.
   floor = color_of(tab, "#ground", 47, 29)
   expect floor.b > 2 * floor.r and color_of(tab, "#dunes", 47, 29).a == 255
+}
+
+test "README.md's first game plays as it says" {
+  set_time_limit(120s)
+  tab = open_tab("/")
+  tab.set_frame_rate(4)
+  tab.click("Ask the foreman")
+  expect fence_list(tab) == ["16 m, all year"] and reed_left(tab) == "34 of 50 m"
+  tab.click("Start the seasons")
+  wait(25s)
+  expect heading(tab) == "Day 360"
+  expect tab.texts(css(".rooms .discovered > :not(.number)")).chunks(2).map(row => row.join(" "))
+    == [
+      "Camel stalls found on day 110",
+      "Fodder store found on day 125",
+      "Kitchen found on day 185",
+      "Well house found on day 128",
+    ]
+  expect tab.is_visible("You found 4 rooms. Find 6 for the next star.")
 }
 
 test "random clicks and keys break nothing" {
