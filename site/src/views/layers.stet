@@ -80,7 +80,7 @@ pub view Marks() {
 
   <Layer
     id="marks"
-    shows={(@evening_key, scene.fences, scene.season, @has_survey)}
+    shows={(@evening_key, scene.fences, scene.season, scene.can_change_fences, @has_survey)}
     paint={paint}
     role="img"
     aria-label="A map of {expedition.dig.title} on day {scene.day}"
